@@ -1,0 +1,195 @@
+// Solves equations as a student would, by elimination and then substitution, and keeps each step.
+import ./equations { Linear, age_of, value }
+import ./statements { Ages, Person, max_people }
+
+// A position in the list of steps.
+pub type Line = Size
+
+pub type Reason =
+  | given
+  | multiply(Line, Int)
+  | divide(Line, Int)
+  | add(Line, Line)
+  | subtract(Line, Line)  // the first minus the second
+  | substitute(Line)      // puts in the ages that are known by now
+
+pub data Step { reason: Reason, equation: Linear }
+
+// The steps begin with the given equations, in order.
+pub data Solution { steps: List<Step>, ages: Ages }
+
+pub spec fn all_hold(givens: [Linear], ages: Ages) -> Bool {
+  every given in givens { value(given, ages) == 0 }
+}
+
+pub spec fn steps_hold(steps: [Step], ages: Ages) -> Bool {
+  every step in steps { value(step.equation, ages) == 0 }
+}
+
+type Working { givens: List<Linear>, steps: List<Step> = [] }
+  // Every step follows from the given equations.
+  claim every ages: Ages {
+    if all_hold(@givens, ages) { steps_hold(@steps, ages) }
+  }
+
+// The equation that's used to remove a person's age from all the others.
+data Pivot { line: Line, person: Person }
+
+// Changes the signs, if need be, so that the equation is written with no negative total.
+fn upright(equation: Linear) -> Linear {
+  claim every ages: Ages { (value(result, ages) == 0) == (value(equation, ages) == 0) }
+
+  if equation.constant > 0 { equation.times(-1) } else { equation }
+}
+
+fn divided(equation: Linear, divisor: Int) -> Linear {
+  require divisor > 0, equation.constant % divisor == 0
+  require every person in 0..max_people { equation.terms[person] % divisor == 0 }
+
+  claim every ages: Ages { divisor * value(result, ages) == value(equation, ages) }
+
+  var quotient = equation
+  for person in 0..max_people { quotient.terms[person] /= divisor }
+  quotient.constant /= divisor
+  quotient
+}
+
+fn Working.equation(self, line: Line) -> Linear { @steps[line].equation }
+
+fn Working.write(edit self, reason: Reason, equation: Linear) -> Line {
+  proved require every ages: Ages {
+    if all_hold(@givens, ages) { value(equation, ages) == 0 }
+  }
+
+  @steps.push(Step { reason, equation: upright(equation) })
+  @steps.size - 1
+}
+
+// This and the next methods return the line that has their result, and add no step if there's
+// nothing to do.
+fn Working.multiply(edit self, line: Line, factor: Int) -> Line {
+  if factor == 1 { return line }
+  @write(:multiply(line, factor), @equation(line).times(factor))
+}
+
+fn Working.simplify(edit self, line: Line) -> Line {
+  equation = @equation(line)
+  var divisor = equation.constant.abs()
+  for term in equation.terms { divisor = divisor.gcd(term) }
+  if divisor <= 1 { return line }
+  @write(:divide(line, divisor), divided(equation, divisor))
+}
+
+// Each of `known` is a line that gives one age, as in T = 8.
+fn Working.substitute(edit self, line: Line, known: [Pivot]) -> Line {
+  var equation = @equation(line)
+  for answer in known {
+    invariant every ages: Ages {
+      if all_hold(@givens, ages) { value(equation, ages) == 0 }
+    }
+
+    equation = equation.plus(@equation(answer.line), -equation.terms[answer.person])
+  }
+
+  if equation == @equation(line) { line } else { @write(:substitute(line), equation) }
+}
+
+// Returns what to multiply each of two terms by, to make them the same size.
+fn multipliers(first: Int, second: Int) -> (Int, Int) {
+  common = first.gcd(second)
+  (second.abs() / common, first.abs() / common)
+}
+
+fn Working.eliminate(edit self, line: Line, pivot: Pivot) -> Line {
+  term = @equation(line).terms[pivot.person]
+  if term == 0 { return line }
+
+  (pivot_factor, factor) = multipliers(@equation(pivot.line).terms[pivot.person], term)
+  first = @multiply(pivot.line, pivot_factor)
+  second = @multiply(line, factor)
+  (a, b) = (@equation(first), @equation(second))
+  combined = if a.terms[pivot.person] != b.terms[pivot.person] {
+    @write(:add(first, second), a.plus(b))
+  } else if a.constant <= b.constant {
+    @write(:subtract(first, second), a.minus(b))
+  } else {
+    @write(:subtract(second, first), b.minus(a))
+  }
+
+  @simplify(combined)
+}
+
+// Estimates how much work a pivot makes for the student.
+fn Working.effort(self, pivot: Pivot, lines: [Line]) -> Int {
+  own = @equation(pivot.line)
+  lines.sum(line => {
+    other = @equation(line)
+    if line == pivot.line or other.terms[pivot.person] == 0 { return 0 }
+
+    // An equation with one unknown is better solved and substituted.
+    if own.unknowns().size == 1 or other.unknowns().size == 1 { return 1000 }
+    (pivot_factor, factor) = multipliers(own.terms[pivot.person], other.terms[pivot.person])
+    10 + pivot_factor + factor
+  })
+}
+
+fn Working.easiest_pivot(self, lines: [Line]) -> Pivot? {
+  pivots = lines.flat_map(line => @equation(line).unknowns().map(person => Pivot { line, person }))
+  pivots.min_by(pivot => @effort(pivot, lines))
+}
+
+// Adds steps until each age has a line of its own, or no equation has an unknown left.
+fn Working.work_out(edit self) {
+  var lines = List<Line>(), pivots = List<Pivot>(), known = List<Pivot>()
+  for line in 0..@givens.size { lines.push(@simplify(line)) }
+
+  while @easiest_pivot(lines) is some(pivot) {
+    lines.retain(line => line != pivot.line)
+    for edit line in lines { line = @eliminate(line, pivot) }
+    pivots.push(pivot)
+  }
+
+  for pivot in reverse pivots {
+    line = @substitute(pivot.line, known)
+    known.push(Pivot { ..pivot, line: @simplify(line) })
+  }
+}
+
+// Finds the step that says how old the person is.
+fn stated_age(steps: [Step], person: Person) -> Int? {
+  claim if result is some(age) {
+    every ages: Ages {
+      if steps_hold(steps, ages) { ages[person] == age }
+    }
+  }
+
+  step = try steps.first_where(step => step.equation.terms == age_of(person).terms)
+  -step.equation.constant
+}
+
+// Solves for as many people as there are equations. Returns none unless there's just one answer,
+// in positive whole numbers.
+pub fn solve(givens: [Linear]) -> Solution? {
+  require givens.size <= max_people
+
+  claim if result is some(solution) {
+    every ages: Ages {
+      if all_hold(givens, ages) {
+        steps_hold(solution.steps, ages)
+          and every person in 0..givens.size { ages[person] == solution.ages[person] }
+      }
+    }
+  }
+
+  var working = Working { givens: copy givens }
+  for given in givens { _ = working.write(:given, given) }
+  working.work_out()
+
+  var ages: Ages = [0; max_people]
+  for person in 0..givens.size {
+    ages[person] = try stated_age(working.steps, person)
+    if ages[person] < 1 { return none }
+  }
+
+  Solution { steps: working.steps, ages }
+}
