@@ -161,6 +161,20 @@ pub fn Statement.mentions(self) -> List<Mention> {
   }
 }
 
+// Returns everyone that the statement names, including in its times.
+pub fn Statement.people(self) -> List<Person> {
+  var people = List<Person>()
+  for mention in @mentions() {
+    people.push_unique(mention.person)
+    if mention.time is :when(_, clock, milestone) {
+      people.push_unique(clock)
+      if milestone is :multiple(_, other) { people.push_unique(other) }
+    }
+  }
+
+  people
+}
+
 pub fn Statement.holds(self, ages: Ages) -> Bool {
   claim result == is_true(self, ages)
 

@@ -1,0 +1,140 @@
+// A riddle that keeps the rules. The only way to get one is `Riddle.of`, which checks them all.
+import ./equations { Linear }
+import ./families { Family }
+import ./solver { Step }
+import ./statements { Ages, Statement, everyone_is_born, is_true, max_people, tenses_agree }
+
+pub type Flaw =
+  | wrong_count
+  | stranger
+  | untrue
+  | before_birth
+  | wrong_tense
+  | no_single_answer
+  | redundant
+
+// Whether a reader could take these ages for the answer, going by this statement alone.
+spec fn allows(statement: Statement, ages: Ages) -> Bool {
+  is_true(statement, ages) and everyone_is_born(statement, ages) and tenses_agree(statement, ages)
+}
+
+// Whether `rival` would be a second answer if one clue were left out.
+spec fn needs_clue(clues: [Statement], left_out: Int, rival: Ages, size: Int) -> Bool {
+  (every person in 0..max_people {
+    if person < size { rival[person] >= 1 }
+  })
+    and every at, clue in clues {
+      if at == left_out { not is_true(clue, rival) } else { allows(clue, rival) }
+    }
+}
+
+pub type Riddle {
+  pub readonly family: Family,
+  pub readonly clues: List<Statement>,
+  pub readonly steps: List<Step>,
+  rivals: List<Ages>,  // for each clue, ages that only it rules out
+}
+  // The family's ages are positive, and every clue is true of them.
+  claim every person in 0..@family.members.size { @family.ages[person] >= 1 }
+  claim every clue in @clues { is_true(clue, @family.ages) }
+
+  // No other whole numbers make all the clues true.
+  claim every ages: Ages {
+    if every clue in @clues { is_true(clue, ages) } {
+      every person in 0..@family.members.size { ages[person] == @family.ages[person] }
+    }
+  }
+
+  // Nobody is mentioned before their birth, and every tense agrees with the answer.
+  claim every clue in @clues { everyone_is_born(clue, @family.ages) }
+  claim every clue in @clues { tenses_agree(clue, @family.ages) }
+
+  // No clue follows from the others, even with all that their births and tenses give away.
+  claim @rivals.size == @clues.size
+  claim every at, rival in @rivals { needs_clue(@clues, at, rival, @family.members.size) }
+
+  // Every step follows from the clues.
+  claim every ages: Ages {
+    if every clue in @clues { is_true(clue, ages) } { solver.steps_hold(@steps, ages) }
+  }
+
+fn flaw_in(clue: Statement, ages: Ages) -> Flaw? {
+  claim (result is none) == allows(clue, ages)
+
+  if not clue.holds(ages) { return :untrue }
+  if not clue.respects_births(ages) { return :before_birth }
+  if not clue.has_right_tenses(ages) { return :wrong_tense }
+  none
+}
+
+// The determinant of the square matrix that these rows have in these columns.
+fn determinant(rows: [Linear], columns: [Int]) -> Int {
+  if rows.is_empty() { return 1 }
+  columns.sum(column => rows[0].terms[column] * cofactor(rows[1..], columns, column))
+}
+
+fn cofactor(rows: [Linear], columns: [Int], column: Int) -> Int {
+  sign = if columns.count(other => other < column) % 2 == 0 { 1 } else { -1 }
+  sign * determinant(rows, columns.filter(other => other != column))
+}
+
+// With one equation too few, the whole solutions are evenly spaced along a line. Returns the two
+// that are next to `ages`. Births, tenses and being positive each hold on an unbroken stretch of
+// that line, so if neither of the two keeps them all, none further away does.
+fn neighbors(rows: [Linear], ages: Ages) -> List<Ages> {
+  columns = List.filled_by(rows.size + 1, column => column)
+  direction = columns.map(column => cofactor(rows, columns, column))
+  var divisor = 0
+  for change in direction { divisor = divisor.gcd(change) }
+  if divisor == 0 { return [] }
+
+  [1, -1].map(sign => {
+    var moved = ages
+    for person, change in direction { moved[person] += sign * change / divisor }
+    moved
+  })
+}
+
+fn is_rival(clues: [Statement], left_out: Int, ages: Ages, size: Int) -> Bool {
+  claim if result { needs_clue(clues, left_out, ages, size) }
+
+  for person in 0..size {
+    if ages[person] < 1 { return false }
+  }
+
+  for at, clue in clues {
+    fits = if at == left_out { not clue.holds(ages) } else { flaw_in(clue, ages) is none }
+    if not fits { return false }
+  }
+
+  true
+}
+
+pub fn Riddle.of(family: Family, clues: [Statement]) -> Riddle {
+  claim if succeeds { result.family == family and result.clues == clues }
+
+  size = family.members.size
+  if clues.size != size { fail Flaw.wrong_count }
+  for clue in clues {
+    if clue.people().any(person => person >= size) { fail Flaw.stranger }
+    if flaw_in(clue, family.ages) is some(flaw) { fail flaw }
+  }
+
+  givens = clues.map(clue => equations.equation(clue))
+  solution = solver.solve(givens) else fail Flaw.no_single_answer
+  prove every ages: Ages {
+    if every clue in clues { is_true(clue, ages) } { solver.all_hold(givens, ages) }
+  }
+
+  prove every person in 0..size { family.ages[person] == solution.ages[person] }
+
+  var rivals = List<Ages>()
+  for left_out in 0..size {
+    candidates = neighbors(givens[..left_out] + givens[left_out + 1..], family.ages)
+    rival =
+      candidates.first_where(ages => is_rival(clues, left_out, ages, size)) else fail Flaw.redundant
+    rivals.push(rival)
+  }
+
+  Riddle { family, clues: copy clues, steps: solution.steps, rivals }
+}
