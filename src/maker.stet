@@ -1,0 +1,186 @@
+// Searches a family's ages for tidy relationships, and puts some together as a riddle. This only
+// proposes: whether a riddle is sound is up to `Riddle.of`.
+import random
+import ./equations
+import ./families { Family, FamilySize, pick }
+import ./riddles { Riddle }
+import ./statements { Ages, Mention, Milestone, Person, Relation, Statement, Tense, Time }
+
+// What sets a clue's time: "six years ago", "when Tom is 20" or "when Tom was as old as Eva is
+// now".
+type Clock = calendar | birthday | relative
+
+// How many people a riddle has, and how many tenses it mixes at the least.
+pub table Level | smallest: FamilySize | largest: FamilySize | tense_count: Int {
+  easy          | 2                    | 2                   | 2
+  medium        | 2                    | 3                   | 3
+  hard          | 3                    | 4                   | 3
+}
+
+// No two clues in a riddle have the same shape.
+table Shape         | by_calendar: Bool | by_someones_age: Bool {
+  ratio_then        | true              | true  // Two years ago, A was twice as old as B was then.
+  ratio_across      | true              | true  // A is twice as old as B was two years ago.
+  ratio_to_self     | true              | false  // A is twice as old as A was six years ago.
+  difference_now    | true              | false  // A is two years older than B.
+  difference_across | true              | true  // A is two years older than B will be in six years.
+  total             | true              | true  // In six years, their ages will add up to 60.
+  aged              | false             | true  // When A was born, B was 30.
+}
+
+const shifts: List<Int> = [1, 2, 3, 4, 5, 6, 7, 8, 9, 10, 12, 15, 20]
+const birthdays: List<Int> = [0, 0, 0, 5, 10, 12, 15, 16, 18, 20, 21, 25, 30, 40, 50, 60, 70]
+const oldest_age = 95
+const largest_factor = 6
+const draws_per_clue = 100
+
+// A student should be able to do the working by hand, and it should fit on a page.
+const largest_term = 12
+const largest_total = 300
+const most_steps = 18
+
+fn draw_time(edit rng: random.Rng, family: Family, clock: Clock) -> Time {
+  person: Person = rng.below(family.members.size)
+  milestone: Milestone = match clock {
+    :calendar => {
+      years = pick(edit rng, shifts)
+      return pick(edit rng, [Time.now, Time.ago(years), Time.ahead(years)])
+    }
+    :birthday => :age(pick(edit rng, birthdays))
+    :relative => :multiple(pick(edit rng, [1, 1, 1, 2, 2, 3]), rng.below(family.members.size))
+  }
+
+  offset = Time.when(:present, person, milestone).offset(family.ages)
+  :when(Tense.of_offset(offset), person, milestone)
+}
+
+fn tidy_ratio(left: Int, right: Int) -> Relation? {
+  for factor in 1..=largest_factor {
+    if left == factor * right { return :times(factor) }
+    if factor <= 4 and factor * left == right { return :fraction(factor) }
+  }
+
+  none
+}
+
+fn tidy_difference(years: Int) -> Relation? {
+  if years != 0 and (years.abs() <= 12 or years % 5 == 0) { :older(years) } else { none }
+}
+
+// Picks people and times at random, and returns how their ages are related, if that's tidy.
+fn draw_clue(edit rng: random.Rng, family: Family, shape: Shape, clock: Clock) -> Statement? {
+  ages = family.ages
+  size = family.members.size
+  first: Person = rng.below(size)
+  second: Person = (first + rng.between(1, size - 1)) % size
+  time = draw_time(edit rng, family, clock)
+
+  // Each sentence has at most one "when", and then the other time is today.
+  other_time = if clock == :calendar { draw_time(edit rng, family, clock) } else { Time.now }
+  (left, right) = match shape {
+    :ratio_then | :total | :aged =>
+      (Mention { person: first, time }, Mention { person: second, time })
+    :ratio_across | :difference_across =>
+      (Mention { person: first, time: other_time }, Mention { person: second, time })
+    :ratio_to_self => (Mention { person: first, time: other_time }, Mention { person: first, time })
+    :difference_now =>
+      (Mention { person: first, time: :now }, Mention { person: second, time: :now })
+  }
+
+  if shape is :ratio_across | :difference_across | :ratio_to_self {
+    if left.time.tense() == right.time.tense() or right.clock() == right { return none }
+  }
+
+  (a, b) = (left.age(ages), right.age(ages))
+  match shape {
+    :ratio_then | :ratio_across | :ratio_to_self => :compare(left, try tidy_ratio(a, b), right)
+    :difference_now | :difference_across => :compare(left, try tidy_difference(a - b), right)
+    :total => if (a + b) % 5 == 0 { :total(first, second, time, a + b) } else { none }
+    :aged => if a % 5 == 0 or time is :when(_, _, :age(0)) { :aged(left, a) } else { none }
+  }
+}
+
+fn reads_naturally(clue: Statement, ages: Ages) -> Bool {
+  for mention in clue.mentions() {
+    if not (1 <= mention.age(ages) <= oldest_age) { return false }
+    if mention.clock() is some(clock) {
+      if clock.age(ages) > oldest_age or mention.time.tense() == :present { return false }
+
+      // This rules out "When Tom is 20, he will be half as old as …".
+      if clock == mention and (mention.time is :when(_, _, :age(_)) or clue is :aged(_, _)) {
+        return false
+      }
+    }
+  }
+
+  // Nobody is named for nothing.
+  equations.equation(clue).unknowns().size == clue.people().size
+}
+
+fn find_clue(edit rng: random.Rng, family: Family, shape: Shape, clock: Clock) -> Statement? {
+  for _ in 0..draws_per_clue {
+    clue = draw_clue(edit rng, family, shape, clock) else continue
+    if reads_naturally(clue, family.ages) { return clue }
+  }
+
+  none
+}
+
+fn draw_clocks(edit rng: random.Rng, level: Level, size: Size) -> List<Clock> {
+  either = pick(edit rng, [Clock.birthday, Clock.relative])
+  var clocks: List<Clock> = match level {
+    :easy => []
+    :medium => [either]
+    :hard => [:relative, either]
+  }
+
+  clocks.grow_to(size, :calendar)
+  rng.shuffle(edit clocks)
+  clocks
+}
+
+fn suits(riddle: Riddle, level: Level) -> Bool {
+  tenses =
+    Set.of(riddle.clues.flat_map(clue => clue.mentions().map(mention => mention.time.tense())))
+  has_ratio = riddle.clues.any(clue => clue is :compare(_, :times(2..) | :fraction(_), _))
+  has_small_numbers = riddle.steps.all(step => {
+    step.equation.constant.abs() <= largest_total
+      and step.equation.terms.all(term => term.abs() <= largest_term)
+  })
+
+  tenses.size >= level.tense_count
+    and has_ratio
+    and has_small_numbers
+    and riddle.steps.size <= most_steps
+}
+
+fn attempt(edit rng: random.Rng, level: Level, size: FamilySize) -> Riddle? {
+  family = families.invent(edit rng, size)
+  var clues = List<Statement>(), unused: List<Shape> = copy Shape.all[..]
+  for clock in draw_clocks(edit rng, level, size) {
+    fitting = unused.filter(shape => if clock == :calendar {
+      shape.by_calendar
+    } else {
+      shape.by_someones_age
+    })
+
+    shape = pick(edit rng, fitting)
+    unused.retain(other => other != shape)
+    clues.push(try find_clue(edit rng, family, shape, clock))
+  }
+
+  // Clues that are each true often overlap, and then they're left out along with their riddle.
+  riddle = Riddle.of(family, clues) catch flaw {
+    if flaw is :no_single_answer | :redundant { return none }
+    panic("the search proposed a clue that's flawed: {flaw.name}")
+  }
+
+  if suits(riddle, level) { riddle } else { none }
+}
+
+pub fn make(edit rng: random.Rng, level: Level) -> Riddle {
+  size = rng.between(level.smallest, level.largest)
+  loop {
+    if attempt(edit rng, level, size) is some(riddle) { return riddle }
+  }
+}
