@@ -13,7 +13,10 @@ pub fn family_aged(ages: Ages) -> Family {
     Member { name: "Maya", gender: :female, role: :parent },
   ]
 
-  if ages[eva] != 0 { members.push(Member { name: "Eva", gender: :female, role: :sibling }) }
+  if ages[eva] != 0 {
+    members.push(Member { name: "Eva", gender: :female, role: :sibling })
+  }
+
   Family { members, ages, outing: "at the zoo" }
 }
 

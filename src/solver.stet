@@ -172,7 +172,10 @@ fn stated_age(steps: [Step], person: Person) -> Int? {
 pub fn solve(givens: [Linear]) -> Solution? {
   require givens.size <= max_people
 
-  claim if result is some(solution) { every person in 0..givens.size { solution.ages[person] >= 1 } }
+  claim if result is some(solution) {
+    every person in 0..givens.size { solution.ages[person] >= 1 }
+  }
+
   claim if result is some(solution) {
     every ages: Ages {
       if all_hold(givens, ages) {

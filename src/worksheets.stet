@@ -1,0 +1,42 @@
+// A set of riddles, which the same seed, count and level always make again.
+import random
+import ./maker { Level }
+import ./riddles { Riddle }
+
+pub const title = "How Old Are They Now?"
+pub const instructions = "All ages are whole numbers of years. Count “ago” and “in” from today."
+
+pub type Count = Int where it >= 1, "has to be at least 1"
+
+pub table Part | has_riddles: Bool | has_key: Bool {
+  both         | true              | true
+  riddles      | true              | false
+  key          | false             | true
+}
+
+// With no level, the riddles get harder as the sheet goes on.
+pub data Recipe { seed: u64, count: Count, level: Level? }
+
+pub data Worksheet { recipe: Recipe, riddles: List<Riddle> }
+
+pub fn Recipe.level_of(self, index: Int) -> Level {
+  @level else Level.all[index * Level.all.size / @count]
+}
+
+// Returns the options that make these riddles again, so that a key can be matched to its sheet.
+pub fn Recipe.options(self) -> Text {
+  level = if @level is some(chosen) { " --level {chosen.name}" } else { "" }
+  "--seed {@seed} --count {@count}{level}"
+}
+
+pub fn make(recipe: Recipe) -> Worksheet {
+  var rng = random.new(recipe.seed), riddles = List<Riddle>()
+  for index in 0..recipe.count { riddles.push(maker.make(edit rng, recipe.level_of(index))) }
+  Worksheet { recipe, riddles }
+}
+
+test "a mixed sheet gets harder" {
+  recipe = Recipe { seed: 1, count: 5, level: none }
+  expect List.filled_by(5, index => recipe.level_of(index))
+    == [:easy, :easy, :medium, :medium, :hard]
+}
