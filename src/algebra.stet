@@ -106,9 +106,14 @@ fn time_hint(family: Family, clue: Statement) -> Text {
   ": “when” is {if mention.time.tense() == :past { "{years} ago" } else { "in {years}" }}"
 }
 
-// Adds the row, unless it only repeats the one before.
+fn sorted_sides(equation: Str) -> List<List<Str>> {
+  equation.split('=').map(side => side.words().list().sorted())
+}
+
+// Adds the row, unless it only repeats the one before, perhaps in another order.
 fn add_row(edit rows: List<Row>, reason: Str, equation: Str) {
-  if rows.last()?.equation != equation { rows.push(Row { reason, equation }) }
+  if rows.last() is some(last) and sorted_sides(last.equation) == sorted_sides(equation) { return }
+  rows.push(Row { reason, equation })
 }
 
 // Takes a clue from its words to a numbered equation.

@@ -28,6 +28,15 @@ test "a whole solution" {
   ]
 }
 
+test "a clue that's already simple has one row" {
+  riddle = Riddle.of(family_aged([14, 40, 0, 0]), [
+    :total(maya, tom, :now, 54),
+    :compare(at(maya), :times(2), at(tom, :ahead(6))),
+  ])
+
+  expect clue_rows(riddle, 0) == [Row { reason: "Clue 1", equation: "M + T = 54", label: "(1)" }]
+}
+
 // A calculator for what's printed, which takes its letters' values from `values`.
 type Calculator { chars: List<Char>, values: Map<Char, Int>, at: Size = 0 }
 

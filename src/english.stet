@@ -90,14 +90,14 @@ fn kinship(family: Family, person: Person, other: Person) -> Text? {
 }
 
 // Keeps track of who has been named in one sentence, so its phrases have to be made in order.
-type Writer { family: read Family, people: List<Person>, named: List<Person> = [] }
+type Writer { family: read Family, named: List<Person> = [] }
 
-// Uses a pronoun for someone who has been named, unless it could mean anyone else in the sentence.
+// Uses a pronoun for someone who has been named, unless it could mean someone else named so far.
 fn Writer.subject(edit self, person: Person) -> Text {
   member = @family.members[person]
-  is_clear = @people.count(other => @family.members[other].gender == member.gender) == 1
+  is_clear = @named.count(other => @family.members[other].gender == member.gender) == 1
   if @named.has(person) and is_clear { return member.gender.subject }
-  @named.push(person)
+  @named.push_unique(person)
   member.name
 }
 
@@ -142,7 +142,7 @@ fn Writer.comparison(edit self, left: Mention, relation: Relation, right: Mentio
 }
 
 pub fn sentence(family: Family, statement: Statement) -> Text {
-  var writer = Writer { family, people: statement.people() }
+  var writer = Writer { family }
   words = match statement {
     :compare(left, relation, right) => writer.comparison(left, relation, right)
     :aged(mention, age) => "{writer.someone_is(mention)} {age}"
@@ -158,16 +158,6 @@ pub fn sentence(family: Family, statement: Statement) -> Text {
   }
 
   "{capitalized(words)}."
-}
-
-// Returns a phrase such as "when Tom was born", to stand by itself.
-pub fn time_phrase(family: Family, time: Time) -> Text {
-  var writer = Writer { family, people: [] }
-  if time is :when(_, person, :multiple(_, other)) and person == other {
-    writer.people.push(person)
-  }
-
-  writer.time(time)
 }
 
 // Returns "today", "6 years ago" or "in 6 years".

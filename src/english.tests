@@ -34,6 +34,8 @@ test "a pronoun is only used where it can mean one person" {
     == "Maya is twice as old as Eva will be when Maya is 51."
   expect of_three(:compare(at(maya), :times(2), at(tom, :when(:future, maya, :age(46)))))
     == "Maya is twice as old as Tom will be when she is 46."
+  expect of_three(:aged(at(maya, :when(:future, eva, :multiple(2, eva))), 49))
+    == "When Eva is twice as old as she is now, Maya will be 49."
 }
 
 test "a mother of two sons names the one that she's compared with" {
