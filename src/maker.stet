@@ -33,6 +33,7 @@ const birthdays: List<Int> = [0, 0, 0, 5, 10, 12, 15, 16, 18, 20, 21, 25, 30, 40
 const oldest_age = 95
 const largest_factor = 6
 const draws_per_clue = 100
+const families_per_plan = 50
 
 // A student should be able to do the working by hand, and it should fit on a page.
 const largest_term = 12
@@ -63,8 +64,9 @@ fn tidy_ratio(left: Int, right: Int) -> Relation? {
   none
 }
 
-fn tidy_difference(years: Int) -> Relation? {
-  if years != 0 and (years.abs() <= 12 or years % 5 == 0) { :older(years) } else { none }
+fn tidy_difference(years: Int, shape: Shape) -> Relation? {
+  is_round = shape == :difference_now and years % 5 == 0
+  if years != 0 and (years.abs() <= 10 or is_round) { :older(years) } else { none }
 }
 
 // Picks people and times at random, and returns how their ages are related, if that's tidy.
@@ -94,7 +96,7 @@ fn draw_clue(edit rng: random.Rng, family: Family, shape: Shape, clock: Clock) -
   (a, b) = (left.age(ages), right.age(ages))
   match shape {
     :ratio_then | :ratio_across | :ratio_to_self => :compare(left, try tidy_ratio(a, b), right)
-    :difference_now | :difference_across => :compare(left, try tidy_difference(a - b), right)
+    :difference_now | :difference_across => :compare(left, try tidy_difference(a - b, shape), right)
     :total => if (a + b) % 5 == 0 { :total(first, second, time, a + b) } else { none }
     :aged => if a % 5 == 0 or time is :when(_, _, :age(0)) { :aged(left, a) } else { none }
   }
@@ -139,6 +141,22 @@ fn draw_clocks(edit rng: random.Rng, level: Level, size: Size) -> List<Clock> {
   clocks
 }
 
+fn Shape.works_with(self, clock: Clock) -> Bool {
+  if clock == :calendar { @by_calendar } else { @by_someones_age }
+}
+
+// Chooses the kind of each clue.
+fn draw_plan(edit rng: random.Rng, level: Level, size: Size) -> List<(Shape, Clock)> {
+  var plan = List<(Shape, Clock)>()
+  for clock in draw_clocks(edit rng, level, size) {
+    free =
+      Shape.all.filter(shape => shape.works_with(clock) and not plan.any(used => used.0 == shape))
+    plan.push((pick(edit rng, free), clock))
+  }
+
+  plan
+}
+
 fn suits(riddle: Riddle, level: Level) -> Bool {
   tenses =
     Set.of(riddle.clues.flat_map(clue => clue.mentions().map(mention => mention.time.tense())))
@@ -154,33 +172,25 @@ fn suits(riddle: Riddle, level: Level) -> Bool {
     and riddle.steps.size <= most_steps
 }
 
-fn attempt(edit rng: random.Rng, level: Level, size: FamilySize) -> Riddle? {
-  family = families.invent(edit rng, size)
-  var clues = List<Statement>(), unused: List<Shape> = copy Shape.all[..]
-  for clock in draw_clocks(edit rng, level, size) {
-    fitting = unused.filter(shape => if clock == :calendar {
-      shape.by_calendar
-    } else {
-      shape.by_someones_age
-    })
-
-    shape = pick(edit rng, fitting)
-    unused.retain(other => other != shape)
-    clues.push(try find_clue(edit rng, family, shape, clock))
-  }
+fn attempt(edit rng: random.Rng, family: Family, plan: [(Shape, Clock)]) -> Riddle? {
+  var clues = List<Statement>()
+  for (shape, clock) in plan { clues.push(try find_clue(edit rng, family, shape, clock)) }
 
   // Clues that are each true often overlap, and then they're left out along with their riddle.
-  riddle = Riddle.of(family, clues) catch flaw {
+  Riddle.of(family, clues) catch flaw {
     if flaw is :no_single_answer | :redundant { return none }
     panic("the search proposed a clue that's flawed: {flaw.name}")
   }
-
-  if suits(riddle, level) { riddle } else { none }
 }
 
 pub fn make(edit rng: random.Rng, level: Level) -> Riddle {
   size = rng.between(level.smallest, level.largest)
   loop {
-    if attempt(edit rng, level, size) is some(riddle) { return riddle }
+    // A plan gets many tries, or the shapes that are easiest to find would crowd out the others.
+    plan = draw_plan(edit rng, level, size)
+    for _ in 0..families_per_plan {
+      family = families.invent(edit rng, size)
+      if attempt(edit rng, family, plan) is some(riddle) and suits(riddle, level) { return riddle }
+    }
   }
 }

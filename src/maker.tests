@@ -35,6 +35,10 @@ test "riddles don't repeat, and have every kind of clue" {
   expect clues.any(clue => clue is :aged(_, _))
 }
 
+test "most easy riddles have no clue about one person alone" {
+  expect many(:easy, 200).count(riddle => riddle.clues.any(clue => clue.people().size == 1)) < 100
+}
+
 test "trying every pair of ages finds one answer, and more without either clue" {
   for riddle in many(:easy, 10) + many(:medium, 20) {
     if riddle.family.members.size != 2 { continue }
