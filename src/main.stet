@@ -2,15 +2,19 @@ import cli
 import io
 import ./maker { Level }
 import ./plain_text
+import ./svg_sheet
 import ./worksheets { Count, Part, Recipe }
+
+type Format = svg | text
 
 // Makes a worksheet of family age riddles, with a key.
 data Options {
-  count: Count = 6,    // how many riddles to make
-  level: Level?,       // how hard they are; without this, they get harder as they go
-  seed: u64?,          // the same seed makes the same riddles; without this, they're new
-  part: Part = :both,  // what to include
-  out: cli.File?,      // where to save it; without this, it's printed
+  count: Count = 6,       // how many riddles to make
+  level: Level?,          // how hard they are; without this, they get harder as they go
+  seed: u64?,             // the same seed makes the same riddles; without this, they're new
+  part: Part = :both,     // what to include
+  format: Format = :svg,  // only the SVG has the bars
+  out: cli.File?,         // where to save it; without this, it's printed
 }
 
 Options is cli.Cli {
@@ -18,6 +22,7 @@ Options is cli.Cli {
   level as "-l --level",
   seed as "-s --seed",
   part as "--part",
+  format as "-f --format",
   out as "-o --out"
 }
 
@@ -28,7 +33,11 @@ fn main() -> u8 {
   options = cli.read<Options>("ages") catch e { return cli.report(e) }
   seed = options.seed else u64(Random.below(fresh_seeds))
   sheet = worksheets.make(Recipe { seed, count: options.count, level: options.level })
-  output = plain_text.render(sheet, options.part)
+  output = match options.format {
+    :svg => svg_sheet.render(sheet, options.part)
+    :text => plain_text.render(sheet, options.part)
+  }
+
   io.save_or_print(options.out?.path(), add => add(output)) catch e {
     return io.report(1, "ages: {e}")
   }

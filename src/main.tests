@@ -5,9 +5,9 @@ fn with_tool(scene: fn()) { scenarios.run(main, autostart: false, scene) }
 
 test "the riddles and the key can be made apart" with scenarios {
   with_tool(() => {
-    both = run_command("-s 7 -n 3").stdout
-    riddles = run_command("-s 7 -n 3 --part riddles").stdout
-    key = run_command("-s 7 -n 3 --part key").stdout
+    both = run_command("-f text -s 7 -n 3").stdout
+    riddles = run_command("-f text -s 7 -n 3 --part riddles").stdout
+    key = run_command("-f text -s 7 -n 3 --part key").stdout
     expect riddles.count("Riddle ") == 3
       and not riddles.contains("=")
       and not riddles.contains("Answer")
@@ -18,9 +18,9 @@ test "the riddles and the key can be made apart" with scenarios {
 
 test "a sheet says how to make it again" with scenarios {
   with_tool(() => {
-    first = run_command(each("-n 2", "-n 1 --level hard")).stdout
+    first = run_command(each("-f text -n 2", "-f text -n 1 --level hard")).stdout
     (_, some(options)) = first.cut_text("Made with ") else panic("no options")
-    expect run_command(options.trim()).stdout == first
+    expect run_command("-f text {options.trim()}").stdout == first
     expect run_command("-s 1").stdout != run_command("-s 2").stdout
   })
 }
@@ -28,6 +28,7 @@ test "a sheet says how to make it again" with scenarios {
 test "it saves what it would have printed" with scenarios {
   with_tool(() => {
     expect run_command("-s 7 -o sheet") == CommandResult {}
+    expect read_file("sheet")?.starts_with("<svg ") == true
     expect read_file("sheet") == run_command("-s 7").stdout
   })
 }

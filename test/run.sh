@@ -5,6 +5,6 @@ set -eu
 "$PROGRAM" --help | grep -q usage
 
 # A long sheet has all its riddles, and a key for each.
-"$PROGRAM" --seed 1 --count 10000 --out long.txt
+"$PROGRAM" --seed 1 --count 10000 --format text --out long.txt
 [ "$(grep -c '^Riddle ' long.txt)" = 10000 ]
 [ "$(grep -c '^Answer ' long.txt)" = 10000 ]

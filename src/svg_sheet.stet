@@ -1,0 +1,115 @@
+// Lays out a worksheet for printing. The key begins on a page of its own.
+import markup
+import ./algebra { Row }
+import ./drawing { Block }
+import ./english
+import ./families { Family }
+import ./pages { Page }
+import ./riddles { Riddle }
+import ./worksheets { Part, Worksheet }
+
+const riddles_per_page = 3.0
+
+// Has a blank for each age, and room below for the student's working.
+fn riddle_block(number: Int, riddle: Riddle) -> Block {
+  var block = Block { height: 6.0 }
+  block.paragraph("Riddle {number}", :heading)
+  block.paragraph(english.introduction(riddle.family), :body)
+  block.height += 4.0
+  for at, clue in riddle.clues {
+    block.paragraph(english.sentence(riddle.family, clue), :body, 30.0, "{at + 1}.")
+  }
+
+  block.height += 4.0
+  block.paragraph(english.question, :body)
+  block.height = max(block.height + 60.0, pages.body_height / riddles_per_page)
+
+  y = block.height - 20.0
+  for at, member in reverse riddle.family.members {
+    right = drawing.width - 130.0 * F64(riddle.family.members.size - 1 - at)
+    block.text(right - 52.0, y, member.name, :body, :end)
+    block.line((right - 46.0, y + 2.0), (right, y + 2.0), :today)
+  }
+
+  block.line((0.0, block.height - 4.0), (drawing.width, block.height - 4.0), :grid)
+  block
+}
+
+// Gives each variable its person's color.
+fn colored(family: Family, equation: Str) -> Html {
+  var marked: Html = ""
+  for char in equation.chars {
+    letter = "{char}"
+    if family.members.find_where(member => member.initial() == letter) is some(person) {
+      marked.add(
+        "<tspan fill='{drawing.color(person)}' font-style='italic' font-weight='bold'>{letter}</tspan>"
+      )
+    } else {
+      marked.add("{letter}")
+    }
+  }
+
+  marked
+}
+
+fn rows_block(family: Family, rows: [Row]) -> Block {
+  var block = Block {}
+  for row in rows {
+    block.height += 17.0
+    y = block.height - 4.0
+    block.text(20.0, y, row.reason, :caption)
+    block.text(318.0, y, row.label, :note, :end)
+    block.marked_text(328.0, y, colored(family, row.equation), :math)
+  }
+
+  block.height += 3.0
+  block
+}
+
+fn subheading(bold: Str, rest: Str = "") -> Block {
+  var block = Block { height: 26.0 }
+  block.marked_text(0.0, 20.0, "<tspan font-weight='bold'>{bold}</tspan> {rest}", :caption)
+  block
+}
+
+fn key_blocks(number: Int, riddle: Riddle) -> List<Block> {
+  family = riddle.family
+  var answer = Block { height: 4.0 }
+  answer.paragraph("Riddle {number}: {english.answer(family)}", :heading)
+
+  var equations = subheading("Equations.", algebra.definitions(family))
+  for line in 0..riddle.clues.size {
+    equations.append(rows_block(family, algebra.clue_rows(riddle, line)))
+  }
+
+  var solution = subheading("Solution.")
+  solution.append(rows_block(family, algebra.solution_rows(riddle)))
+  solution.height += 10.0
+  solution.line((0.0, solution.height - 3.0), (drawing.width, solution.height - 3.0), :rule)
+  [answer, equations, solution]
+}
+
+pub fn render(sheet: Worksheet, part: Part) -> Text {
+  var all = List<Page>()
+  count = sheet.riddles.size
+  if part.has_riddles {
+    blank = Page {
+      title: worksheets.title,
+      subtitle: worksheets.instructions,
+      aside: "Name: {"_".repeat(26)}",
+    }
+
+    groups: List<List<Block>> =
+      List.filled_by(count, at => [riddle_block(at + 1, sheet.riddles[at])])
+    all.append(pages.flow(blank, groups))
+  }
+
+  if part.has_key {
+    blank = Page { title: worksheets.title, subtitle: "", aside: "Answer key" }
+    all.append(
+      pages.flow(blank, List.filled_by(count, at => key_blocks(at + 1, sheet.riddles[at])))
+    )
+  }
+
+  pages.document(worksheets.title, all, "Made with {sheet.recipe.options()}")
+}
