@@ -6,6 +6,7 @@ import ./english
 import ./families { Family }
 import ./pages { Page }
 import ./riddles { Riddle }
+import ./timeline
 import ./worksheets { Part, Worksheet }
 
 const riddles_per_page = 3.0
@@ -76,6 +77,7 @@ fn key_blocks(number: Int, riddle: Riddle) -> List<Block> {
   family = riddle.family
   var answer = Block { height: 4.0 }
   answer.paragraph("Riddle {number}: {english.answer(family)}", :heading)
+  answer.append(timeline.draw(riddle))
 
   var equations = subheading("Equations.", algebra.definitions(family))
   for line in 0..riddle.clues.size {
