@@ -102,7 +102,7 @@ fn translation(family: Family, clue: Statement) -> Text {
 // Says how far off the clue's "when" is, if it has one.
 fn time_hint(family: Family, clue: Statement) -> Text {
   mention = clue.mentions().first_where(mention => mention.clock() is not none) else return ""
-  years = "{distance(family, mention.time)} years"
+  years = "{bracketed(distance(family, mention.time))} years"
   ": “when” is {if mention.time.tense() == :past { "{years} ago" } else { "in {years}" }}"
 }
 

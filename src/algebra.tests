@@ -18,7 +18,7 @@ test "a whole solution" {
     "Clue 1 | T + 6 = M/2",
     "Multiply by 2 | 2T + 12 = M",
     "Collect terms | M − 2T = 12 (1)",
-    "Clue 2: “when” is in M − T years | M + (M − T) = 66",
+    "Clue 2: “when” is in (M − T) years | M + (M − T) = 66",
     "Simplify | 2M − T = 66 (2)",
     "Multiply (2) by 2 | 4M − 2T = 132 (3)",
     "Subtract (1) from (3) | 3M = 120 (4)",

@@ -37,10 +37,10 @@ fn Bar.show_multiple(edit self, factor: Int, unit: Int) {
   @note += " = {factor} × {unit}"
 }
 
-// Cuts the bar into a shorter one and the rest.
+// Cuts the bar into a head start and a shorter bar, which lines up with it if both end together.
 fn Bar.show_excess(edit self, base: Int, excess: Int) {
-  @pieces = [base, excess]
-  @note += " = {base} + {excess}"
+  @pieces = [excess, base]
+  @note += " = {excess} + {base}"
 }
 
 fn clock_bar(family: Family, clock: Mention) -> Bar {

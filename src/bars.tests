@@ -12,7 +12,7 @@ test "the longer bar is cut to show the comparison" {
   expect described(:compare(at(maya), :times(2), at(tom, :ahead(6))))
     == ["Maya today: -40 to 0, [20, 20], 40 = 2 × 20", "Tom in 6 years: -14 to 6, [20], 20"]
   expect described(:compare(at(eva, :ago(1)), :older(-6), at(tom)))
-    == ["Eva 1 year ago: -9 to -1, [8], 8", "Tom today: -14 to 0, [8, 6], 14 = 8 + 6"]
+    == ["Eva 1 year ago: -9 to -1, [8], 8", "Tom today: -14 to 0, [6, 8], 14 = 6 + 8"]
 }
 
 test "whoever sets the time gets one bar" {

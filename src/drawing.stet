@@ -8,7 +8,7 @@ pub const width = 682.0  // between a page's margins
 // A strip across the page, drawn from (0, 0) downward.
 pub data Block { height: F64 = 0.0, content: Html = "" }
 
-// These stay distinct for the common kinds of color blindness, and white text shows on them.
+// These are dark enough for white text.
 const colors: List<Text> = ["#1f6fb2", "#c8551b", "#17836b", "#8e4a9e"]
 
 pub fn color(person: Person) -> Str { colors[person] }

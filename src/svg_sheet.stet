@@ -1,7 +1,7 @@
 // Lays out a worksheet for printing. The key begins on a page of its own.
 import markup
 import ./algebra { Row }
-import ./drawing { Block }
+import ./drawing { Block, px }
 import ./english
 import ./families { Family }
 import ./pages { Page }
@@ -58,6 +58,12 @@ fn rows_block(family: Family, rows: [Row]) -> Block {
   for row in rows {
     block.height += 17.0
     y = block.height - 4.0
+    if row.label != "" {
+      block.add(
+        "<rect x='14' y='{px(y - 12.0)}' width='{px(drawing.width - 14.0)}' height='16' fill='#f1f4f7'/>\n"
+      )
+    }
+
     block.text(20.0, y, row.reason, :caption)
     block.text(318.0, y, row.label, :note, :end)
     block.marked_text(328.0, y, colored(family, row.equation), :math)
@@ -107,7 +113,7 @@ pub fn render(sheet: Worksheet, part: Part) -> Text {
   }
 
   if part.has_key {
-    blank = Page { title: worksheets.title, subtitle: "", aside: "Answer key" }
+    blank = Page { title: worksheets.title, subtitle: timeline.legend, aside: "Answer key" }
     all.append(
       pages.flow(blank, List.filled_by(count, at => key_blocks(at + 1, sheet.riddles[at])))
     )

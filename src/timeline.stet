@@ -5,6 +5,8 @@ import ./english
 import ./families { Family }
 import ./riddles { Riddle }
 
+pub const legend = "Each bar starts at a birth. A thin bar is the age that sets a clue’s time."
+
 // Labels go to the left of the plot, and sums to the right.
 const plot_left = 150.0
 const plot_right = 550.0
