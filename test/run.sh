@@ -8,3 +8,7 @@ set -eu
 "$PROGRAM" --seed 1 --count 10000 --format text --out long.txt
 [ "$(grep -c '^Riddle ' long.txt)" = 10000 ]
 [ "$(grep -c '^Answer ' long.txt)" = 10000 ]
+
+"$PROGRAM" --seed 1 --count 10000 --out long.svg
+[ "$(grep -c '>Riddle [0-9]*: ' long.svg)" = 10000 ]
+[ "$(tail -n 1 long.svg)" = '</svg>' ]
