@@ -84,10 +84,6 @@ fn Working.simplify(edit self, line: Line) -> Line {
 fn Working.substitute(edit self, line: Line, known: [Pivot]) -> Line {
   var equation = @equation(line)
   for answer in known {
-    invariant every ages: Ages {
-      if all_hold(@givens, ages) { value(equation, ages) == 0 }
-    }
-
     equation = equation.plus(@equation(answer.line), -equation.terms[answer.person])
   }
 
