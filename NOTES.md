@@ -12,3 +12,15 @@
 5. No statement follows from the others.
 6. The English, the equation and the bars for a statement all say the same thing.
 7. Every step in the key follows from the riddle's equations.
+
+## Other rules
+- A family is a child of 4 to 18 and up to three relatives: parents, siblings, grandparents, an aunt or an uncle. No two share an age, an initial or a word such as "sister". Parents are at least 20 years older than their children.
+- Everyone is taken to have the same birthday, so ages and the gaps between them are whole years.
+- A riddle has one clue for each person, no two of the same shape. At least one is a ratio, and at least two tenses appear.
+- Tidy means up to six times as old, down to a quarter as old, totals that are multiples of 5, and differences of up to 10, or a multiple of 5 between today's ages.
+- Nobody is mentioned at an age above 95.
+- A key has at most 18 numbered equations, with no coefficient above 12 and no total above 300.
+- A sentence has at most one "when". "She" or "he" is only used if it fits just one person named so far, and "her son" if there is just one.
+- The key starts on a new page. The text format has no bars.
+- The count has no upper limit, but the whole sheet is held in memory, at about 45 KB for each riddle in an SVG.
+- `--out` replaces a file that's already there.
