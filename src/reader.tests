@@ -33,6 +33,10 @@ fn read_cast(introduction: Str) -> List<Character> {
   cast
 }
 
+pub fn names_in(introduction: Str) -> List<Text> {
+  read_cast(introduction).map(character => character.name[..1].upper_ascii() + character.name[1..])
+}
+
 // Reads one sentence, supposing that the cast has these ages today.
 type Reader {
   words: List<Text>,
@@ -182,9 +186,9 @@ fn Reader.error(edit self) -> Int {
   a * left - b * @age(second, right_time, tense) - c
 }
 
-data Reading { error: Int, makes_sense: Bool }
+pub data Reading { error: Int, makes_sense: Bool }
 
-fn reading(introduction: Str, sentence: Str, ages: [Int]) -> Reading {
+pub fn reading(introduction: Str, sentence: Str, ages: [Int]) -> Reading {
   var reader = Reader { words: words_of(sentence), cast: read_cast(introduction), ages: copy ages }
   error = reader.error()
   if reader.at != reader.words.size { panic("words are left over in {sentence}") }
