@@ -1,9 +1,10 @@
 // Checks what's printed, in both formats, going only by what a student or a tutor would see.
 import ./maker { Level }
-import ./paper
+import ./paper { Line }
 import ./plain_text
 import ./student { Question }
 import ./svg_sheet
+import ./tutor { Key, Row }
 import ./worksheets { Recipe }
 
 type Count = Int where 1 <= it <= 4
@@ -63,6 +64,46 @@ fn text_questions(text: Str) -> List<Question> {
   questions
 }
 
+// Returns the lines of each riddle's key, which may run over a page's end.
+fn svg_key_lines(svg: Str) -> List<List<Line>> {
+  pages = paper.pages_of(svg)
+  expect pages.all(page => page.header.contains("Answer key"))
+  sections(pages.flat_map(page => page.body), line => line.text().starts_with("Riddle "))
+}
+
+fn svg_key(number: Int, lines: [Line]) -> Key {
+  start = lines.find_where(line => line.text().starts_with("Equations. ")) else panic("no algebra")
+  rows = lines[start + 1..].filter(line => line.text() != "Solution.").map(line => {
+    [reason, label, equation] = line.cells else panic("{line.text()} isn't a row")
+    Row { reason: reason.text, label: label.text, equation: equation.text }
+  })
+
+  Key {
+    answer: lines[0].text().strip_prefix("Riddle {number}: ") else panic("no key {number}"),
+    definitions: lines[start].text().trim_prefix("Equations. "),
+    rows,
+  }
+}
+
+fn text_row(line: Str) -> Row {
+  (reason, some(rest)) = line.trim().cut_text("  ") else panic("{line} isn't a row")
+  (label, some(equation)) = rest.trim().cut(' ') else panic("{line} has no equation")
+  if label.starts_with("(") and label.ends_with(")") { return Row { reason, label, equation } }
+  Row { reason, label: "", equation: rest.trim() }
+}
+
+fn text_keys(text: Str) -> List<Key> {
+  paragraphs = text.split_text("\n\n").list()
+  var keys = List<Key>()
+  for paragraph in paragraphs[1..paragraphs.size - 1] {
+    lines = paragraph.lines()
+    expect lines[0] == "Answer {keys.size + 1}"
+    keys.push(Key { answer: lines[1], definitions: lines[2], rows: lines[3..].map(text_row) })
+  }
+
+  keys
+}
+
 test "each printed riddle has one answer, and needs all of its clues" (
   seed: u64,
   count: Count,
@@ -76,5 +117,20 @@ test "each printed riddle has one answer, and needs all of its clues" (
     family = sheet.riddles[at].family
     expect question.solve() == family.ages[..family.members.size]
     expect question.clues.all(clue => clue.lower_ascii().count("when") <= 1)
+  }
+}
+
+test "each printed key has the student's answer, and every step that leads to it" (
+  seed: u64,
+  count: Count,
+  level: Level?,
+) {
+  sheet = worksheets.make(Recipe { seed, count, level })
+  lines = svg_key_lines(svg_sheet.render(sheet, :key))
+  keys = List.filled_by(lines.size, at => svg_key(at + 1, lines[at]))
+  expect text_keys(plain_text.render(sheet, :key)) == keys
+  expect keys.size == count
+  for at, question in svg_questions(svg_sheet.render(sheet, :riddles)) {
+    tutor.check(question, keys[at])
   }
 }

@@ -37,6 +37,9 @@ pub fn names_in(introduction: Str) -> List<Text> {
   read_cast(introduction).map(character => character.name[..1].upper_ascii() + character.name[1..])
 }
 
+// Someone at a time, which is in years from today.
+pub data Sighting { person: Int, time: Int }
+
 // Reads one sentence, supposing that the cast has these ages today.
 type Reader {
   words: List<Text>,
@@ -45,6 +48,7 @@ type Reader {
   at: Size = 0,
   named: List<Int> = [],
   makes_sense: Bool = true,  // whether births and tenses have been right so far
+  clock: Sighting? = none,   // whose age a "when" goes by
 }
 
 fn Reader.skip(edit self, phrase: Str) -> Bool {
@@ -155,6 +159,7 @@ fn Reader.time(edit self) -> Int {
     }
 
     _ = @age(person, age - @ages[person], tense)
+    @clock = Sighting { person, time: age - @ages[person] }
     return age - @ages[person]
   }
 
@@ -193,6 +198,13 @@ pub fn reading(introduction: Str, sentence: Str, ages: [Int]) -> Reading {
   error = reader.error()
   if reader.at != reader.words.size { panic("words are left over in {sentence}") }
   Reading { error, makes_sense: reader.makes_sense }
+}
+
+// Returns the years from today until the sentence's "when", if it has one.
+pub fn years_until_when(introduction: Str, sentence: Str, ages: [Int]) -> Int? {
+  var reader = Reader { words: words_of(sentence), cast: read_cast(introduction), ages: copy ages }
+  _ = reader.error()
+  reader.clock?.time
 }
 
 test "the reader notices a false statement, a wrong tense and an unborn child" {
