@@ -2,6 +2,7 @@
 import ./maker { Level }
 import ./paper { Line }
 import ./plain_text
+import ./ruler
 import ./student { Question }
 import ./svg_sheet
 import ./tutor { Key, Row }
@@ -71,8 +72,13 @@ fn svg_key_lines(svg: Str) -> List<List<Line>> {
   sections(pages.flat_map(page => page.body), line => line.text().starts_with("Riddle "))
 }
 
+// A key has its answer on the first line, then its bars, and then its algebra.
+fn algebra_start(lines: [Line]) -> Size {
+  lines.find_where(line => line.text().starts_with("Equations. ")) else panic("no algebra")
+}
+
 fn svg_key(number: Int, lines: [Line]) -> Key {
-  start = lines.find_where(line => line.text().starts_with("Equations. ")) else panic("no algebra")
+  start = algebra_start(lines)
   rows = lines[start + 1..].filter(line => line.text() != "Solution.").map(line => {
     [reason, label, equation] = line.cells else panic("{line.text()} isn't a row")
     Row { reason: reason.text, label: label.text, equation: equation.text }
@@ -133,4 +139,12 @@ test "each printed key has the student's answer, and every step that leads to it
   for at, question in svg_questions(svg_sheet.render(sheet, :riddles)) {
     tutor.check(question, keys[at])
   }
+}
+
+test "the bars under each sentence show what it says" (seed: u64, count: Count, level: Level?) {
+  sheet = worksheets.make(Recipe { seed, count, level })
+  questions = svg_questions(svg_sheet.render(sheet, :riddles))
+  keys = svg_key_lines(svg_sheet.render(sheet, :key))
+  expect keys.size == count
+  for at, lines in keys { ruler.check(questions[at], lines[1..algebra_start(lines)]) }
 }

@@ -40,6 +40,18 @@ pub fn names_in(introduction: Str) -> List<Text> {
 // Someone at a time, which is in years from today.
 pub data Sighting { person: Int, time: Int }
 
+// What a sentence says of the ages that it's about, in the order that it names them.
+pub type Point = plain | first_is_times(Int) | second_is_times(Int) | first_is_older(Int) | sum(Int)
+
+// `clock` is whose age a "when" goes by, and `yardstick` is the "twice as old as Eva" in it, as a
+// factor and a person.
+pub data Gist {
+  sightings: List<Sighting> = [],
+  point: Point = :plain,
+  clock: Sighting? = none,
+  yardstick: (Int, Int)? = none,
+}
+
 // Reads one sentence, supposing that the cast has these ages today.
 type Reader {
   words: List<Text>,
@@ -48,7 +60,7 @@ type Reader {
   at: Size = 0,
   named: List<Int> = [],
   makes_sense: Bool = true,  // whether births and tenses have been right so far
-  clock: Sighting? = none,   // whose age a "when" goes by
+  gist: Gist = Gist {},
 }
 
 fn Reader.skip(edit self, phrase: Str) -> Bool {
@@ -116,8 +128,14 @@ fn Reader.verb(edit self) -> Int? {
   none
 }
 
-fn Reader.age(edit self, person: Int, time: Int, tense: Int?) -> Int {
+fn Reader.sighting(edit self, person: Int, time: Int, tense: Int?) -> Sighting {
   if tense != time.sign() or @ages[person] + time < 0 { @makes_sense = false }
+  Sighting { person, time }
+}
+
+fn Reader.age(edit self, person: Int, time: Int, tense: Int?) -> Int {
+  sighting = @sighting(person, time, tense)
+  @gist.sightings.push(sighting)
   @ages[person] + time
 }
 
@@ -153,13 +171,13 @@ fn Reader.time(edit self) -> Int {
     } else if @relation() is some((1, factor, 0)) {
       other = @person()
       @need("is now")
+      @gist.yardstick = (factor, other)
       factor * @ages[other]
     } else {
       @number() else panic("expected an age in {@words}")
     }
 
-    _ = @age(person, age - @ages[person], tense)
-    @clock = Sighting { person, time: age - @ages[person] }
+    @gist.clock = @sighting(person, age - @ages[person], tense)
     return age - @ages[person]
   }
 
@@ -180,11 +198,17 @@ fn Reader.error(edit self) -> Int {
     second = if is_their { 1 } else { @person() }
     @need("ages")
     tense = @verb()
-    return @age(first, time, tense) + @age(second, time, tense) - (@number() else panic("no total"))
+    total = @number() else panic("no total")
+    @gist.point = :sum(total)
+    return @age(first, time, tense) + @age(second, time, tense) - total
   }
 
   left = @age(first, time, @verb())
   (a, b, c) = @relation() else return left - (@number() else panic("no age"))
+  if a != 1 { @gist.point = :second_is_times(a) }
+  if b != 1 { @gist.point = :first_is_times(b) }
+  if c != 0 { @gist.point = :first_is_older(c) }
+
   second = @person()
   tense = @verb() else 0
   right_time = if @skip("then") { time } else if @skip("now") { 0 } else { @time() }
@@ -200,11 +224,10 @@ pub fn reading(introduction: Str, sentence: Str, ages: [Int]) -> Reading {
   Reading { error, makes_sense: reader.makes_sense }
 }
 
-// Returns the years from today until the sentence's "when", if it has one.
-pub fn years_until_when(introduction: Str, sentence: Str, ages: [Int]) -> Int? {
+pub fn gist_of(introduction: Str, sentence: Str, ages: [Int]) -> Gist {
   var reader = Reader { words: words_of(sentence), cast: read_cast(introduction), ages: copy ages }
   _ = reader.error()
-  reader.clock?.time
+  reader.gist
 }
 
 test "the reader notices a false statement, a wrong tense and an unborn child" {

@@ -54,7 +54,7 @@ fn Tutor.stated_age(self, person: Int) -> Text { "{@letters[person]} = {@ages[pe
 
 // The caption has to agree with the sentence for other ages too, and not just for the answer.
 fn Tutor.check_when(self, sentence: Str, caption: Str?) {
-  years_until = reader.years_until_when(@question.introduction, sentence, @ages)
+  years_until = reader.gist_of(@question.introduction, sentence, @ages).clock?.time
   expect (caption is none) == (years_until is none)
 
   words = caption else return
@@ -62,7 +62,7 @@ fn Tutor.check_when(self, sentence: Str, caption: Str?) {
   (start, end) = if is_past { ("“when” is ", " years ago") } else { ("“when” is in ", " years") }
   distance = words.strip_prefix(start)?.strip_suffix(end) else panic("{words} has the wrong tense")
   for ages in [@ages] + @near_answers() {
-    expect reader.years_until_when(@question.introduction, sentence, ages)
+    expect reader.gist_of(@question.introduction, sentence, ages).clock?.time
       == (if is_past { -1 } else { 1 }) * value_of(distance, @values(ages))
   }
 }
