@@ -1,5 +1,5 @@
 // These tests run the real main on a simulated machine.
-import server/scenarios { CommandResult, read_file, run_command }
+import server/scenarios { CommandResult, read_file, run_command, write_file }
 
 fn with_tool(scene: fn()) { scenarios.run(main, autostart: false, scene) }
 
@@ -42,5 +42,32 @@ test "a bad option exits with 2, and a failed save with 1" with scenarios {
 
     expect run_command("-o missing/sheet")
       == CommandResult { exit_code: 1, stderr: "ages: \"missing/sheet\": no such file or folder\n" }
+  })
+}
+
+// This ties the command to the sheets that printed.tests checks.
+test "it prints the sheet that its options ask for" with scenarios {
+  with_tool(() => {
+    (part, level) = (each(Part.all), each(Level.all))
+    sheet = worksheets.make(Recipe { seed: 9, count: 2, level })
+    options = "--seed 9 --count 2 --level {level.name} --part {part.name}"
+    expect run_command(options) == CommandResult { stdout: svg_sheet.render(sheet, part) }
+    expect run_command("{options} --format text")
+      == CommandResult { stdout: plain_text.render(sheet, part) }
+  })
+}
+
+test "by default it prints six riddles that get harder, and their key" with scenarios {
+  with_tool(() => {
+    sheet = worksheets.make(Recipe { seed: 9, count: 6, level: none })
+    expect run_command("--seed 9").stdout == svg_sheet.render(sheet, :both)
+  })
+}
+
+test "--out replaces a file that's already there" with scenarios {
+  with_tool(() => {
+    write_file("sheet", "old ".repeat(1000))
+    expect run_command("-s 7 -n 1 -f text -o sheet") == CommandResult {}
+    expect read_file("sheet") == run_command("-s 7 -n 1 -f text").stdout
   })
 }

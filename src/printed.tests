@@ -6,7 +6,7 @@ import ./ruler
 import ./student { Question }
 import ./svg_sheet
 import ./tutor { Key, Row }
-import ./worksheets { Recipe }
+import ./worksheets { Part, Recipe }
 
 type Count = Int where 1 <= it <= 4
 
@@ -147,4 +147,28 @@ test "the bars under each sentence show what it says" (seed: u64, count: Count, 
   keys = svg_key_lines(svg_sheet.render(sheet, :key))
   expect keys.size == count
   for at, lines in keys { ruler.check(questions[at], lines[1..algebra_start(lines)]) }
+}
+
+test "a whole sheet is the riddles' pages and then the key's, each with its footer" (
+  seed: u64,
+  count: Count,
+  level: Level?,
+) {
+  sheet = worksheets.make(Recipe { seed, count, level })
+  whole = paper.pages_of(svg_sheet.render(sheet, :both))
+  apart = [Part.riddles, Part.key].flat_map(part => paper.pages_of(svg_sheet.render(sheet, part)))
+  expect whole.size == apart.size
+
+  level_option = level.map(chosen => " --level {chosen.name}") else ""
+  for at, page in whole {
+    expect page.header == apart[at].header and page.body == apart[at].body
+    expect page.footer
+      == "Made with --seed {seed} --count {count}{level_option} Page {at + 1} of {whole.size}"
+  }
+
+  // In text, the title and the last line aren't repeated.
+  riddles = plain_text.render(sheet, :riddles).lines().map(line => "{line}")
+  key = plain_text.render(sheet, :key).lines().map(line => "{line}")
+  expect plain_text.render(sheet, :both)
+    == (riddles[..riddles.size - 2] + key[1..]).join("\n") + "\n"
 }
