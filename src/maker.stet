@@ -3,6 +3,7 @@
 import random
 import ./equations
 import ./families { Family, FamilySize, pick }
+import ./promises { can_be_worked_by_hand, is_ratio, is_tidy, stays_in_lifetimes }
 import ./riddles { Riddle }
 import ./statements { Ages, Mention, Milestone, Person, Relation, Statement, Tense, Time }
 
@@ -71,6 +72,8 @@ fn tidy_difference(years: Int, shape: Shape) -> Relation? {
 
 // Picks people and times at random, and returns how their ages are related, if that's tidy.
 fn draw_clue(edit rng: random.Rng, family: Family, shape: Shape, clock: Clock) -> Statement? {
+  claim if result is some(clue) { is_tidy(clue) }
+
   ages = family.ages
   size = family.members.size
   first: Person = rng.below(size)
@@ -103,6 +106,8 @@ fn draw_clue(edit rng: random.Rng, family: Family, shape: Shape, clock: Clock) -
 }
 
 fn reads_naturally(clue: Statement, ages: Ages) -> Bool {
+  claim if result { stays_in_lifetimes(clue, ages) }
+
   for mention in clue.mentions() {
     if not (1 <= mention.age(ages) <= oldest_age) { return false }
     if mention.clock() is some(clock) {
@@ -120,6 +125,8 @@ fn reads_naturally(clue: Statement, ages: Ages) -> Bool {
 }
 
 fn find_clue(edit rng: random.Rng, family: Family, shape: Shape, clock: Clock) -> Statement? {
+  claim if result is some(clue) { is_tidy(clue) and stays_in_lifetimes(clue, family.ages) }
+
   for _ in 0..draws_per_clue {
     clue = draw_clue(edit rng, family, shape, clock) else continue
     if reads_naturally(clue, family.ages) { return clue }
@@ -173,6 +180,11 @@ fn suits(riddle: Riddle, level: Level) -> Bool {
 }
 
 fn attempt(edit rng: random.Rng, family: Family, plan: [(Shape, Clock)]) -> Riddle? {
+  claim if result is some(riddle) {
+    riddle.family == family
+      and every clue in riddle.clues { is_tidy(clue) and stays_in_lifetimes(clue, family.ages) }
+  }
+
   var clues = List<Statement>()
   for (shape, clock) in plan { clues.push(try find_clue(edit rng, family, shape, clock)) }
 
@@ -184,6 +196,11 @@ fn attempt(edit rng: random.Rng, family: Family, plan: [(Shape, Clock)]) -> Ridd
 }
 
 pub fn make(edit rng: random.Rng, level: Level) -> Riddle {
+  claim every clue in result.clues { is_tidy(clue) }
+  claim every clue in result.clues { stays_in_lifetimes(clue, result.family.ages) }
+  claim any clue in result.clues { is_ratio(clue) }
+  claim can_be_worked_by_hand(result.steps)
+
   size = rng.between(level.smallest, level.largest)
   loop {
     // A plan gets many tries, or the shapes that are easiest to find would crowd out the others.

@@ -2,7 +2,9 @@
 import ./equations { Linear }
 import ./families { Family }
 import ./solver { Step }
-import ./statements { Ages, Statement, everyone_is_born, is_true, max_people, tenses_agree }
+import ./statements {
+  Ages, Statement, everyone_is_born, is_true, max_people, names_only, tenses_agree,
+}
 
 pub type Flaw =
   | wrong_count
@@ -34,6 +36,10 @@ pub type Riddle {
   pub readonly steps: List<Step>,
   rivals: List<Ages>,  // for each clue, ages that only it rules out
 }
+  // There's one clue for each person, and no clue names anyone outside the family.
+  claim @clues.size == @family.members.size
+  claim every clue in @clues { names_only(clue, @family.members.size) }
+
   // The family's ages are positive, and every clue is true of them.
   claim every person in 0..@family.members.size { @family.ages[person] >= 1 }
   claim every clue in @clues { is_true(clue, @family.ages) }

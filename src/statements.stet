@@ -111,6 +111,24 @@ pub spec fn tenses_agree(statement: Statement, ages: Ages) -> Bool {
   }
 }
 
+spec fn is_among(person: Person, time: Time, size: Int) -> Bool {
+  person < size and match time {
+    :now | :ago(_) | :ahead(_) => true
+    :when(_, clock, :age(_)) => clock < size
+    :when(_, clock, :multiple(_, other)) => clock < size and other < size
+  }
+}
+
+// Whether everyone that the statement names is in a family of this size.
+pub spec fn names_only(statement: Statement, size: Int) -> Bool {
+  match statement {
+    :compare(left, _, right) =>
+      is_among(left.person, left.time, size) and is_among(right.person, right.time, size)
+    :total(first, second, time, _) => is_among(first, time, size) and is_among(second, time, size)
+    :aged(mention, _) => is_among(mention.person, mention.time, size)
+  }
+}
+
 pub fn Tense.of_offset(years: Int) -> Tense {
   if years < 0 { :past } else if years == 0 { :present } else { :future }
 }
@@ -163,6 +181,10 @@ pub fn Statement.mentions(self) -> List<Mention> {
 
 // Returns everyone that the statement names, including in its times.
 pub fn Statement.people(self) -> List<Person> {
+  claim every size: Int {
+    if every person in result { person < size } { names_only(self, size) }
+  }
+
   var people = List<Person>()
   for mention in @mentions() {
     people.push_unique(mention.person)
