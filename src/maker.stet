@@ -3,13 +3,16 @@
 import random
 import ./equations
 import ./families { Family, FamilySize, pick }
-import ./promises { can_be_worked_by_hand, is_ratio, is_tidy, stays_in_lifetimes }
+import ./promises {
+  are_of_level, can_be_worked_by_hand, clock_of, has_one_when_at_most, is_ratio, is_tidy,
+  mixes_tenses, shape_of, shapes_differ, speaks_of, stays_in_lifetimes,
+}
 import ./riddles { Riddle }
 import ./statements { Ages, Mention, Milestone, Person, Relation, Statement, Tense, Time }
 
 // What sets a clue's time: "six years ago", "when Tom is 20" or "when Tom was as old as Eva is
 // now".
-type Clock = calendar | birthday | relative
+pub type Clock = calendar | birthday | relative
 
 // How many people a riddle has, and how many tenses it mixes at the least.
 pub table Level | smallest: FamilySize | largest: FamilySize | tense_count: Int {
@@ -19,7 +22,7 @@ pub table Level | smallest: FamilySize | largest: FamilySize | tense_count: Int 
 }
 
 // No two clues in a riddle have the same shape.
-table Shape         | by_calendar: Bool | by_someones_age: Bool {
+pub table Shape     | by_calendar: Bool | by_someones_age: Bool {
   ratio_then        | true              | true  // Two years ago, A was twice as old as B was then.
   ratio_across      | true              | true  // A is twice as old as B was two years ago.
   ratio_to_self     | true              | false  // A is twice as old as A was six years ago.
@@ -70,9 +73,16 @@ fn tidy_difference(years: Int, shape: Shape) -> Relation? {
   if years != 0 and (years.abs() <= 10 or is_round) { :older(years) } else { none }
 }
 
+spec fn is_as_planned(clue: Statement, shape: Shape, clock: Clock) -> Bool {
+  is_tidy(clue)
+    and has_one_when_at_most(clue)
+    and shape_of(clue) == shape
+    and if shape.works_with(clock) { clock_of(clue) == clock } else { true }
+}
+
 // Picks people and times at random, and returns how their ages are related, if that's tidy.
 fn draw_clue(edit rng: random.Rng, family: Family, shape: Shape, clock: Clock) -> Statement? {
-  claim if result is some(clue) { is_tidy(clue) }
+  claim if result is some(clue) { is_as_planned(clue, shape, clock) }
 
   ages = family.ages
   size = family.members.size
@@ -125,7 +135,9 @@ fn reads_naturally(clue: Statement, ages: Ages) -> Bool {
 }
 
 fn find_clue(edit rng: random.Rng, family: Family, shape: Shape, clock: Clock) -> Statement? {
-  claim if result is some(clue) { is_tidy(clue) and stays_in_lifetimes(clue, family.ages) }
+  claim if result is some(clue) {
+    is_as_planned(clue, shape, clock) and stays_in_lifetimes(clue, family.ages)
+  }
 
   for _ in 0..draws_per_clue {
     clue = draw_clue(edit rng, family, shape, clock) else continue
@@ -136,6 +148,8 @@ fn find_clue(edit rng: random.Rng, family: Family, shape: Shape, clock: Clock) -
 }
 
 fn draw_clocks(edit rng: random.Rng, level: Level, size: Size) -> List<Clock> {
+  claim if level.smallest <= size <= level.largest { are_of_level(result, level) }
+
   either = pick(edit rng, [Clock.birthday, Clock.relative])
   var clocks: List<Clock> = match level {
     :easy => []
@@ -154,8 +168,20 @@ fn Shape.works_with(self, clock: Clock) -> Bool {
 
 // Chooses the kind of each clue.
 fn draw_plan(edit rng: random.Rng, level: Level, size: Size) -> List<(Shape, Clock)> {
+  claim if level.smallest <= size <= level.largest {
+    are_of_level(result.map(kind => kind.1), level)
+  }
+
+  claim every (shape, clock) in result { shape.works_with(clock) }
+  claim every later in 0..result.size {
+    every earlier in 0..later { result[earlier].0 != result[later].0 }
+  }
+
+  clocks = draw_clocks(edit rng, level, size)
   var plan = List<(Shape, Clock)>()
-  for clock in draw_clocks(edit rng, level, size) {
+  for at, clock in clocks {
+    invariant plan.map(kind => kind.1) == clocks[..at]
+
     free =
       Shape.all.filter(shape => shape.works_with(clock) and not plan.any(used => used.0 == shape))
     plan.push((pick(edit rng, free), clock))
@@ -164,16 +190,23 @@ fn draw_plan(edit rng: random.Rng, level: Level, size: Size) -> List<(Shape, Clo
   plan
 }
 
+fn uses_tense(clue: Statement, tense: Tense) -> Bool {
+  claim result == speaks_of(clue, tense)
+
+  clue.mentions().any(mention => mention.time.tense() == tense)
+}
+
 fn suits(riddle: Riddle, level: Level) -> Bool {
-  tenses =
-    Set.of(riddle.clues.flat_map(clue => clue.mentions().map(mention => mention.time.tense())))
+  claim if result { mixes_tenses(riddle.clues, level) }
+
+  tense_count = Tense.all.count(tense => riddle.clues.any(clue => uses_tense(clue, tense)))
   has_ratio = riddle.clues.any(clue => clue is :compare(_, :times(2..) | :fraction(_), _))
   has_small_numbers = riddle.steps.all(step => {
     step.equation.constant.abs() <= largest_total
       and step.equation.terms.all(term => term.abs() <= largest_term)
   })
 
-  tenses.size >= level.tense_count
+  tense_count >= level.tense_count
     and has_ratio
     and has_small_numbers
     and riddle.steps.size <= most_steps
@@ -181,8 +214,9 @@ fn suits(riddle: Riddle, level: Level) -> Bool {
 
 fn attempt(edit rng: random.Rng, family: Family, plan: [(Shape, Clock)]) -> Riddle? {
   claim if result is some(riddle) {
-    riddle.family == family
-      and every clue in riddle.clues { is_tidy(clue) and stays_in_lifetimes(clue, family.ages) }
+    riddle.family == family and riddle.clues.size == plan.size and every at, clue in riddle.clues {
+      is_as_planned(clue, plan[at].0, plan[at].1) and stays_in_lifetimes(clue, family.ages)
+    }
   }
 
   var clues = List<Statement>()
@@ -200,6 +234,10 @@ pub fn make(edit rng: random.Rng, level: Level) -> Riddle {
   claim every clue in result.clues { stays_in_lifetimes(clue, result.family.ages) }
   claim any clue in result.clues { is_ratio(clue) }
   claim can_be_worked_by_hand(result.steps)
+  claim every clue in result.clues { has_one_when_at_most(clue) }
+  claim shapes_differ(result.clues)
+  claim mixes_tenses(result.clues, level)
+  claim are_of_level(result.clues.map(clue => clock_of(clue)), level)
 
   size = rng.between(level.smallest, level.largest)
   loop {

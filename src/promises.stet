@@ -1,6 +1,7 @@
-// What NOTES.md promises of a riddle, beyond its being sound. Only claims use these. The numbers
-// are written out on purpose: if they were the search's own constants, loosening one would go
-// unnoticed.
+// What NOTES.md and README.md promise of a riddle, beyond its being sound. Only claims use these.
+// The numbers are written out on purpose: if they were the search's own constants, loosening one
+// would go unnoticed.
+import ./maker { Clock, Level, Shape }
 import ./solver { Step }
 import ./statements { Ages, Mention, Person, Statement, Tense, Time, age_at, max_people }
 
@@ -40,5 +41,72 @@ pub spec fn can_be_worked_by_hand(steps: [Step]) -> Bool {
   steps.size <= 18 and every step in steps {
     -300 <= step.equation.constant <= 300
       and every person in 0..max_people { -12 <= step.equation.terms[person] <= 12 }
+  }
+}
+
+pub spec fn shape_of(clue: Statement) -> Shape {
+  match clue {
+    :compare(left, :older(_), right) => if left.time == :now and right.time == :now {
+      :difference_now
+    } else {
+      :difference_across
+    }
+    :compare(left, _, right) if left.person == right.person => :ratio_to_self
+    :compare(left, _, right) => if left.time == right.time { :ratio_then } else { :ratio_across }
+    :total(_, _, _, _) => :total
+    :aged(_, _) => :aged
+  }
+}
+
+pub spec fn shapes_differ(clues: [Statement]) -> Bool {
+  every later in 0..clues.size {
+    every earlier in 0..later { shape_of(clues[earlier]) != shape_of(clues[later]) }
+  }
+}
+
+// Returns the times of the clue's first and last ages.
+spec fn times_of(clue: Statement) -> (Time, Time) {
+  match clue {
+    :compare(left, _, right) => (left.time, right.time)
+    :total(_, _, time, _) => (time, time)
+    :aged(mention, _) => (mention.time, mention.time)
+  }
+}
+
+pub spec fn has_one_when_at_most(clue: Statement) -> Bool {
+  (first, last) = times_of(clue)
+  first == last or first is not :when(_, _, _) or last is not :when(_, _, _)
+}
+
+pub spec fn clock_of(clue: Statement) -> Clock {
+  match times_of(clue) {
+    (:when(_, _, :multiple(_, _)), _) | (_, :when(_, _, :multiple(_, _))) => :relative
+    (:when(_, _, _), _) | (_, :when(_, _, _)) => :birthday
+    else => :calendar
+  }
+}
+
+pub spec fn speaks_of(clue: Statement, tense: Tense) -> Bool {
+  times_of(clue).0.tense() == tense or times_of(clue).1.tense() == tense
+}
+
+pub spec fn mixes_tenses(clues: [Statement], level: Level) -> Bool {
+  past = any clue in clues { speaks_of(clue, :past) }
+  present = any clue in clues { speaks_of(clue, :present) }
+  future = any clue in clues { speaks_of(clue, :future) }
+  if level == :easy {
+    (past and present) or (past and future) or (present and future)
+  } else {
+    past and present and future
+  }
+}
+
+// `clocks` has one for each clue, and so one for each person.
+pub spec fn are_of_level(clocks: [Clock], level: Level) -> Bool {
+  whens = clocks.count(clock => clock != :calendar)
+  match level {
+    :easy => clocks.size == 2 and whens == 0
+    :medium => 2 <= clocks.size <= 3 and whens == 1
+    :hard => 3 <= clocks.size <= 4 and whens == 2 and clocks.has(:relative)
   }
 }
