@@ -1,5 +1,6 @@
 // Invents a child and some relatives, with believable ages.
 import random
+import ./promises { is_believable }
 import ./statements { Ages, max_people }
 
 pub table Gender | subject: Str | possessive: Str {
@@ -74,8 +75,20 @@ fn new_member(edit rng: random.Rng, role: Role, gender: Gender, others: [Member]
   Member { name: pick(edit rng, free), gender, role }
 }
 
+spec fn is_usual_gap(years: Int, role: Role, generation: Int) -> Bool {
+  match role {
+    :child => years == 0
+    :sibling => -6 <= years <= 6
+    :parent => generation <= years <= generation + 4
+    :parents_sibling => generation - 6 <= years <= generation + 4
+    :grandparent => generation + 24 <= years <= generation + 32
+  }
+}
+
 // `generation` is about how old the parents were when the child was born.
 fn years_older_than_child(edit rng: random.Rng, role: Role, generation: Int) -> Int {
+  claim is_usual_gap(result, role, generation)
+
   match role {
     :child => 0
     :sibling => pick(edit rng, [-1, 1]) * rng.between(1, 6)
@@ -86,6 +99,9 @@ fn years_older_than_child(edit rng: random.Rng, role: Role, generation: Int) -> 
 }
 
 pub fn invent(edit rng: random.Rng, size: FamilySize) -> Family {
+  claim result.members.size == size
+  claim is_believable(result.members, result.ages)
+
   child_age = rng.between(4, 18)
   generation = rng.between(26, 35)
   kinds: List<(Role, Gender)> =
@@ -93,10 +109,21 @@ pub fn invent(edit rng: random.Rng, size: FamilySize) -> Family {
 
   var members = List<Member>(), ages: Ages = [0; max_people]
   for person, (role, gender) in kinds {
+    invariant members.size == person
+    invariant every later in person..max_people { ages[later] == 0 }
+    invariant every at, member in members {
+      (member.role, member.gender) == kinds[at]
+        and ages[at] >= 1
+        and is_usual_gap(ages[at] - child_age, member.role, generation)
+        and every earlier in 0..at { ages[earlier] != ages[at] }
+    }
+
     members.push(new_member(edit rng, role, gender, members))
 
     // Draw again for a sibling who isn't born yet, or for two people of the same age.
     while ages[person] < 1 or ages[..person].has(ages[person]) {
+      invariant is_usual_gap(ages[person] - child_age, role, generation) or ages[person] < 1
+
       ages[person] = child_age + years_older_than_child(edit rng, role, generation)
     }
   }

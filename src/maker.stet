@@ -4,8 +4,8 @@ import random
 import ./equations
 import ./families { Family, FamilySize, pick }
 import ./promises {
-  are_of_level, can_be_worked_by_hand, clock_of, has_one_when_at_most, is_ratio, is_tidy,
-  mixes_tenses, shape_of, shapes_differ, speaks_of, stays_in_lifetimes,
+  are_of_level, can_be_worked_by_hand, clock_of, has_one_when_at_most, is_believable, is_ratio,
+  is_tidy, mixes_tenses, shape_of, shapes_differ, speaks_of, stays_in_lifetimes,
 }
 import ./riddles { Riddle }
 import ./statements { Ages, Mention, Milestone, Person, Relation, Statement, Tense, Time }
@@ -230,6 +230,7 @@ fn attempt(edit rng: random.Rng, family: Family, plan: [(Shape, Clock)]) -> Ridd
 }
 
 pub fn make(edit rng: random.Rng, level: Level) -> Riddle {
+  claim is_believable(result.family.members, result.family.ages)
   claim every clue in result.clues { is_tidy(clue) }
   claim every clue in result.clues { stays_in_lifetimes(clue, result.family.ages) }
   claim any clue in result.clues { is_ratio(clue) }

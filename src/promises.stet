@@ -1,9 +1,38 @@
 // What NOTES.md and README.md promise of a riddle, beyond its being sound. Only claims use these.
 // The numbers are written out on purpose: if they were the search's own constants, loosening one
 // would go unnoticed.
+import ./families { Member, Role }
 import ./maker { Clock, Level, Shape }
 import ./solver { Step }
 import ./statements { Ages, Mention, Person, Statement, Tense, Time, age_at, max_people }
+
+spec fn is_parent_of(elder: Role, younger: Role) -> Bool {
+  (elder == :parent and younger is :child | :sibling)
+    or (elder == :grandparent and younger is :parent | :parents_sibling)
+}
+
+// A child of 4 to 18 comes first. No two people share an age or a word such as "sister", and
+// parents are at least 20 years older than their children.
+pub spec fn is_believable(members: [Member], ages: Ages) -> Bool {
+  2 <= members.size <= max_people
+    and members[0].role == :child
+    and 4 <= ages[0] <= 18
+    and every person, member in members {
+      1 <= ages[person] <= 95
+        and (member.role == :child) == (person == 0)
+        and every other, relative in members {
+          if other != person {
+            ages[other] != ages[person]
+              and (relative.role, relative.gender) != (member.role, member.gender)
+              and if is_parent_of(relative.role, member.role) {
+                ages[other] >= ages[person] + 20
+              } else {
+                true
+              }
+          }
+        }
+    }
+}
 
 pub spec fn is_tidy(clue: Statement) -> Bool {
   match clue {

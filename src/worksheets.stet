@@ -1,6 +1,7 @@
 // A set of riddles, which the same seed, count and level always make again.
 import random
 import ./maker { Level }
+import ./promises { are_of_level, clock_of }
 import ./riddles { Riddle }
 
 pub const title = "How Old Are They Now?"
@@ -30,6 +31,11 @@ pub fn Recipe.options(self) -> Text {
 }
 
 pub fn make(recipe: Recipe) -> Worksheet {
+  claim result.recipe == recipe and result.riddles.size == recipe.count
+  claim every index, riddle in result.riddles {
+    are_of_level(riddle.clues.map(clue => clock_of(clue)), recipe.level_of(index))
+  }
+
   var rng = random.new(recipe.seed), riddles = List<Riddle>()
   for index in 0..recipe.count { riddles.push(maker.make(edit rng, recipe.level_of(index))) }
   Worksheet { recipe, riddles }
