@@ -64,6 +64,20 @@ pub type Riddle {
     if every clue in @clues { is_true(clue, ages) } { solver.steps_hold(@steps, ages) }
   }
 
+  // The first steps mean just what the clues do, in order.
+  claim @steps.size >= @clues.size
+  claim every at, clue in @clues {
+    every ages: Ages {
+      is_true(clue, ages) == (equations.value(@steps[at].equation, ages) == 0)
+    }
+  }
+
+  // Each later step is what its reason says, and each person's age is in a step of its own.
+  claim solver.reasons_are_right(@steps, @clues.size)
+  claim every person in 0..@family.members.size {
+    any step in @steps { solver.states_age(step.equation, person) }
+  }
+
 fn flaw_in(clue: Statement, ages: Ages) -> Flaw? {
   claim (result is none) == allows(clue, ages)
 

@@ -26,7 +26,71 @@ pub spec fn steps_hold(steps: [Step], ages: Ages) -> Bool {
   every step in steps { value(step.equation, ages) == 0 }
 }
 
-type Working { givens: List<Linear>, steps: List<Step> = [] }
+// Whether `result` is `a` times `first` plus `b` times `second`, number for number.
+spec fn is_mix(result: Linear, a: Int, first: Linear, b: Int, second: Linear) -> Bool {
+  result.constant == a * first.constant + b * second.constant and every person in 0..max_people {
+    result.terms[person] == a * first.terms[person] + b * second.terms[person]
+  }
+}
+
+spec fn is_multiple(result: Linear, factor: Int, source: Linear) -> Bool {
+  is_mix(result, factor, source, 0, source)
+}
+
+// Whether the equation is like T = 8.
+pub spec fn states_age(equation: Linear, person: Person) -> Bool {
+  every other in 0..max_people {
+    equation.terms[other] == if other == person { 1 } else { 0 }
+  }
+}
+
+// Each of the source's terms is kept, times `sign`, unless an earlier step gives that age.
+spec fn is_filled_in(result: Linear, sign: Int, source: Linear, earlier: [Step]) -> Bool {
+  every person in 0..max_people {
+    result.terms[person] == sign * source.terms[person]
+      or (result.terms[person] == 0 and any step in earlier { states_age(step.equation, person) })
+  }
+}
+
+// Whether doing what the reason says to earlier steps gives the equation.
+spec fn is_justified(reason: Reason, equation: Linear, earlier: [Step]) -> Bool {
+  count = earlier.size
+  match reason {
+    :given => false
+    :multiply(a, factor) => a < count and is_multiple(equation, factor, earlier[a].equation)
+    :divide(a, divisor) =>
+      a < count and divisor > 0 and is_multiple(earlier[a].equation, divisor, equation)
+    :add(a, b) =>
+      a < count and b < count and is_mix(equation, 1, earlier[a].equation, 1, earlier[b].equation)
+    :subtract(a, b) =>
+      a < count and b < count and is_mix(equation, 1, earlier[a].equation, -1, earlier[b].equation)
+    :substitute(a) => a < count
+      and (is_filled_in(equation, 1, earlier[a].equation, earlier)
+        or is_filled_in(equation, -1, earlier[a].equation, earlier))
+  }
+}
+
+// Whether every step from `start` on is what its reason says.
+pub spec fn reasons_are_right(steps: [Step], start: Int) -> Bool {
+  every at, step in steps {
+    if at >= start { is_justified(step.reason, step.equation, steps[..at]) }
+  }
+}
+
+// Whether the steps begin with the given equations, perhaps with their signs changed.
+pub spec fn begins_with(steps: [Step], givens: [Linear]) -> Bool {
+  steps.size >= givens.size and every at, given in givens {
+    is_multiple(steps[at].equation, 1, given) or is_multiple(steps[at].equation, -1, given)
+  }
+}
+
+type Working { givens: List<Linear>, steps: List<Step> }
+  claim begins_with(@steps, @givens)
+  claim reasons_are_right(@steps, @givens.size)
+
+  // No total is negative, so multiplying or adding never calls for a change of signs.
+  claim every step in @steps { step.equation.constant <= 0 }
+
   // Every step follows from the given equations.
   claim every ages: Ages {
     if all_hold(@givens, ages) { steps_hold(@steps, ages) }
@@ -38,6 +102,7 @@ data Pivot { line: Line, person: Person }
 // Changes the signs, if need be, so that the equation is written with no negative total.
 fn upright(equation: Linear) -> Linear {
   claim every ages: Ages { (value(result, ages) == 0) == (value(equation, ages) == 0) }
+  claim is_multiple(result, if equation.constant > 0 { -1 } else { 1 }, equation)
 
   if equation.constant > 0 { equation.times(-1) } else { equation }
 }
@@ -47,6 +112,7 @@ fn divided(equation: Linear, divisor: Int) -> Linear {
   require every person in 0..max_people { equation.terms[person] % divisor == 0 }
 
   claim every ages: Ages { divisor * value(result, ages) == value(equation, ages) }
+  claim is_multiple(equation, divisor, result)
 
   var quotient = equation
   for person in 0..max_people { quotient.terms[person] /= divisor }
@@ -61,13 +127,17 @@ fn Working.write(edit self, reason: Reason, equation: Linear) -> Line {
     if all_hold(@givens, ages) { value(equation, ages) == 0 }
   }
 
-  @steps.push(Step { reason, equation: upright(equation) })
+  proved require equation.constant <= 0 and is_justified(reason, equation, @steps)
+
+  @steps.push(Step { reason, equation })
   @steps.size - 1
 }
 
 // This and the next methods return the line that has their result, and add no step if there's
 // nothing to do.
 fn Working.multiply(edit self, line: Line, factor: Int) -> Line {
+  proved require factor >= 0
+
   if factor == 1 { return line }
   @write(:multiply(line, factor), @equation(line).times(factor))
 }
@@ -80,14 +150,18 @@ fn Working.simplify(edit self, line: Line) -> Line {
   @write(:divide(line, divisor), divided(equation, divisor))
 }
 
-// Each of `known` is a line that gives one age, as in T = 8.
+// Each of `known` is a line that should give one age, as in T = 8.
 fn Working.substitute(edit self, line: Line, known: [Pivot]) -> Line {
   var equation = @equation(line)
   for answer in known {
+    invariant is_filled_in(equation, 1, @steps[line].equation, @steps)
+
+    // If the line is like 2T = 7, there's no answer to be found.
+    if @equation(answer.line).terms != age_of(answer.person).terms { continue }
     equation = equation.plus(@equation(answer.line), -equation.terms[answer.person])
   }
 
-  if equation == @equation(line) { line } else { @write(:substitute(line), equation) }
+  if equation == @equation(line) { line } else { @write(:substitute(line), upright(equation)) }
 }
 
 // Returns what to multiply each of two terms by, to make them the same size.
@@ -159,6 +233,10 @@ fn stated_age(steps: [Step], person: Person) -> Int? {
     }
   }
 
+  claim if result is not none {
+    any step in steps { states_age(step.equation, person) }
+  }
+
   step = try steps.first_where(step => step.equation.terms == age_of(person).terms)
   -step.equation.constant
 }
@@ -181,8 +259,16 @@ pub fn solve(givens: [Linear]) -> Solution? {
     }
   }
 
-  var working = Working { givens: copy givens }
-  for given in givens { _ = working.write(:given, given) }
+  claim if result is some(solution) {
+    begins_with(solution.steps, givens)
+      and reasons_are_right(solution.steps, givens.size)
+      and every person in 0..givens.size {
+        any step in solution.steps { states_age(step.equation, person) }
+      }
+  }
+
+  steps = givens.map(given => Step { reason: :given, equation: upright(given) })
+  var working = Working { givens: copy givens, steps }
   working.work_out()
 
   var ages: Ages = [0; max_people]
