@@ -1,7 +1,7 @@
 // Works out the bars that show why a clue is true. All lengths and times are in years.
 import ./english
 import ./families { Family }
-import ./statements { Mention, Person, Statement }
+import ./statements { Ages, Mention, Person, Statement, Time, is_true, years_until }
 
 // A life from birth until some time, where 0 is today. `pieces` are the lengths that it's cut into.
 pub data Bar {
@@ -11,6 +11,42 @@ pub data Bar {
   pieces: List<Int>,
   note: Text,
   sets_time: Bool = false,
+}
+
+// Whether the bar runs from the person's birth to this time.
+spec fn spans(bar: Bar, person: Person, time: Time, ages: Ages) -> Bool {
+  bar.person == person and bar.start == -ages[person] and bar.end == years_until(time, ages)
+}
+
+// Whether the bars begin with the clue's ages, in the order that it names them.
+spec fn show_ages(bars: [Bar], clue: Statement, ages: Ages) -> Bool {
+  match clue {
+    :compare(left, _, right) => bars.size >= 2
+      and spans(bars[0], left.person, left.time, ages)
+      and spans(bars[1], right.person, right.time, ages)
+    :total(first, second, time, _) =>
+      bars.size >= 2 and spans(bars[0], first, time, ages) and spans(bars[1], second, time, ages)
+    :aged(mention, _) => bars.size >= 1 and spans(bars[0], mention.person, mention.time, ages)
+  }
+}
+
+spec fn is_copies_of(long: Bar, count: Int, short: Bar) -> Bool {
+  long.pieces.size == count and every piece in long.pieces { piece == short.end - short.start }
+}
+
+spec fn is_ahead_of(long: Bar, years: Int, short: Bar) -> Bool {
+  long.pieces.size == 2 and long.pieces[0] == years and long.pieces[1] == short.end - short.start
+}
+
+// Whether the longer bar is cut into copies of the shorter, or into the difference and one copy.
+spec fn show_comparison(bars: [Bar], clue: Statement) -> Bool {
+  :compare(_, relation, _) = clue else return true
+  bars.size >= 2 and match relation {
+    :times(factor) => is_copies_of(bars[0], factor, bars[1])
+    :fraction(parts) => is_copies_of(bars[1], parts, bars[0])
+    :older(gap) if gap > 0 => is_ahead_of(bars[0], gap, bars[1])
+    :older(gap) => is_ahead_of(bars[1], -gap, bars[0])
+  }
 }
 
 pub fn Bar.label(self, family: Family) -> Text {
@@ -32,6 +68,8 @@ fn Bar.age(self) -> Int { @end - @start }
 
 // Cuts the bar into copies of a shorter one.
 fn Bar.show_multiple(edit self, factor: Int, unit: Int) {
+  claim if factor != 1 { @pieces.sum() == factor * unit }
+
   if factor == 1 { return }
   @pieces = List.filled(factor, unit)
   @note += " = {factor} × {unit}"
@@ -55,11 +93,22 @@ fn clock_bar(family: Family, clock: Mention) -> Bar {
 }
 
 pub fn for_today(family: Family) -> List<Bar> {
+  claim result.size == family.members.size
+  claim every person in 0..family.members.size { spans(result[person], person, :now, family.ages) }
+  claim every bar in result { bar.pieces.sum() == bar.end - bar.start }
+
   List.filled_by(family.members.size, person => whole_bar(family, Mention { person, time: :now }))
 }
 
 // Returns a bar for each age in the clue, and then one for anyone else whose age sets a time.
 pub fn for_clue(family: Family, clue: Statement) -> List<Bar> {
+  claim show_ages(result, clue, family.ages)
+  claim every bar in result { bar.start == -family.ages[bar.person] }
+  claim if is_true(clue, family.ages) { show_comparison(result, clue) }
+  claim if is_true(clue, family.ages) {
+    every bar in result { bar.pieces.sum() == bar.end - bar.start }
+  }
+
   mentions = clue.mentions()
   var bars = mentions.map(mention => whole_bar(family, mention))
   ages = bars.map(bar => bar.age())
@@ -74,6 +123,10 @@ pub fn for_clue(family: Family, clue: Statement) -> List<Bar> {
 
   var shown = copy mentions
   for mention in mentions {
+    invariant if is_true(clue, family.ages) {
+      every bar in bars { bar.pieces.sum() == bar.end - bar.start }
+    }
+
     if mention.clock() is some(clock) and not shown.has(clock) {
       shown.push(clock)
       bars.push(clock_bar(family, clock))
