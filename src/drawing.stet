@@ -113,3 +113,9 @@ test "a long paragraph is wrapped, and text is escaped" {
   expect block.content.text().count("<text") == 2 and block.height == 43.5
   expect block.content.text().contains("a &lt; b")
 }
+
+test "the stylesheet gives each style the size that it's laid out at" {
+  for style in Style.all {
+    expect stylesheet.text().contains(".{style.name} \{ font-size: {px(style.size)}px")
+  }
+}
