@@ -29,18 +29,38 @@ options that make its riddles again. Without `--level`, a sheet gets harder as i
 It exits with 2 for a bad option, and with 1 if it can't save the sheet.
 
 ## What's proved, and what's only tested
-A random search proposes riddles, and each is checked and solved as it's made (src/riddles.stet).
-It's proved that in any riddle that passes:
+A random search proposes riddles. Each is solved and checked at run time, and dropped if it breaks a
+rule or a limit. It's proved that in any riddle that passes (src/riddles.stet):
 - The answer's ages are positive whole numbers, every clue is true of them, and no other whole
   numbers make all the clues true.
+- There's one clue for each person, and none names anyone outside the family.
 - Nobody is mentioned at a time before their birth, and every tense agrees with the answer.
 - No clue follows from the others. Without it, a second set of positive whole ages fits the rest.
-- Every numbered equation in the key follows from the clues.
+- The key's first numbered equations mean just what the clues do. Each later one follows from them,
+  and is the multiple, quotient, sum or difference that its reason says, or else puts in only ages
+  that earlier steps found. Every age is reached.
 
-Those proofs are about clues and equations as data, with the meaning that src/statements.stet gives
-them. Putting them on the page is only tested, on generated riddles:
-- A separate reader parses the English, and compares it with the equations and the answer.
-- A separate calculator checks each printed equation, and the reason that's printed beside it.
-- A script measures the SVG's bars against its axis.
+It's also proved that the search only returns riddles with (src/promises.stet):
+- The people and the number and kinds of "when" clues in the table above. An easy riddle has at
+  least two tenses, and the others have all three.
+- Tidy clues as NOTES.md defines them, at least one ratio, and no two clues of one shape.
+- Nobody mentioned above 95, and nobody's age compared or added up at 0.
+- At most 18 numbered equations, in which no coefficient is above 12 and no total above 300.
+- A child of 4 to 18, no two people of one age, no two relatives of one kind, and parents at least
+  20 years older than their children.
 
-That the search finds a riddle of the right level, and that families are believable, is only tested.
+A sheet is proved to hold as many riddles as were asked for. A clue's bars are proved to run from
+the right births to the right times, and the longer one to be cut as the comparison says
+(src/bars.stet).
+
+**Those proofs stop before the page.** They're about clues, equations and bars as data, with the
+meaning that src/statements.stet gives them. What's printed is only tested, on generated sheets, by
+models that see just the finished SVG or text (src/printed.tests):
+- A student parses the English and solves it, and checks births, tenses and that each clue is needed.
+- A tutor checks the key's answer, each row of algebra, its reason, and the caption about "when".
+- A ruler measures the bars under each sentence against the axis, with their labels, their sums and
+  the thin bar that sets a time. A script also measures the bars on a long sheet.
+
+It's only tested that the search finds a riddle at all, that initials differ, and that the command
+prints the sheet that its options ask for. The tests see where each piece of text starts, but use no
+font, so nothing checks how wide it comes out.
