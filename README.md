@@ -56,11 +56,11 @@ the right births to the right times, and the longer one to be cut as the compari
 **Those proofs stop before the page.** They're about clues, equations and bars as data, with the
 meaning that src/statements.stet gives them. What's printed is only tested, on generated sheets, by
 models that see just the finished SVG or text (src/printed.tests):
-- A student parses the English and solves it, and checks births, tenses and that each clue is needed.
+- A student solves the English, and checks its births, its tenses and that each clue is needed.
 - A tutor checks the key's answer, each row of algebra, its reason, and the caption about "when".
 - A ruler measures the bars under each sentence against the axis, with their labels, their sums and
   the thin bar that sets a time. A script also measures the bars on a long sheet.
 
 It's only tested that the search finds a riddle at all, that initials differ, and that the command
-prints the sheet that its options ask for. The tests see where each piece of text starts, but use no
+prints the sheet that its options ask for. The tests see where each piece of text is put, but use no
 font, so nothing checks how wide it comes out.
