@@ -39,3 +39,19 @@ test "the neighbors are the nearest whole solutions" {
   rows = [Linear { terms: [2, -4, 0, 0] }, Linear { terms: [0, 3, -9, 0] }]
   expect neighbors(rows, [12, 6, 2, 0]) == [[18, 9, 3, 0], [6, 3, 1, 0]]
 }
+
+test "a clue is redundant if the only other answer has a grandmother younger than her grandchild" {
+  members: List<families.Member> = [
+    families.Member { name: "Vera", gender: :female, role: :child },
+    families.Member { name: "Leila", gender: :female, role: :grandparent },
+    families.Member { name: "Yusuf", gender: :male, role: :sibling },
+  ]
+
+  // Without the second clue, the only other ages that fit are 19, 15 and 10.
+  earlier = statements.Time.when(:past, 0, :multiple(1, 2))
+  expect Riddle.of(Family { members, ages: [18, 75, 15, 0], outing: "at the zoo" }, [
+    :compare(at(1, earlier), :times(6), at(2, earlier)),
+    :compare(at(2, :ago(6)), :fraction(2), at(0)),
+    :total(2, 0, :when(:future, 0, :multiple(3, 0)), 105),
+  ]) fails :redundant
+}
