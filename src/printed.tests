@@ -126,6 +126,14 @@ test "each printed riddle has one answer, and needs all of its clues" (
   }
 }
 
+// A clue that's needless by a narrow margin is rare, so it takes many riddles to meet one.
+test "a long sheet of hard riddles needs all of its clues" {
+  sheet = worksheets.make(Recipe { seed: 1, count: 2000, level: :hard })
+  questions = text_questions(plain_text.render(sheet, :riddles))
+  expect questions.size == 2000
+  for question in questions { _ = question.solve() }
+}
+
 test "each printed key has the student's answer, and every step that leads to it" (
   seed: u64,
   count: Count,

@@ -37,6 +37,17 @@ pub fn names_in(introduction: Str) -> List<Text> {
   read_cast(introduction).map(character => character.name[..1].upper_ascii() + character.name[1..])
 }
 
+// Whether the parents and grandparents are older than all the children.
+pub fn fit_introduction(introduction: Str, ages: [Int]) -> Bool {
+  var children = List<Int>(), elders = List<Int>()
+  for at, character in read_cast(introduction) {
+    if character.generation == 0 { children.push(ages[at]) }
+    if character.generation is 1 | 2 { elders.push(ages[at]) }
+  }
+
+  elders.all(elder => children.all(child => child < elder))
+}
+
 // Someone at a time, which is in years from today.
 pub data Sighting { person: Int, time: Int }
 

@@ -1,6 +1,6 @@
 // A riddle that keeps the rules. The only way to get one is `Riddle.of`, which checks them all.
 import ./equations { Linear }
-import ./families { Family }
+import ./families { Family, Member }
 import ./solver { Step }
 import ./statements {
   Ages, Statement, everyone_is_born, is_true, max_people, names_only, tenses_agree,
@@ -20,14 +20,23 @@ spec fn allows(statement: Statement, ages: Ages) -> Bool {
   is_true(statement, ages) and everyone_is_born(statement, ages) and tenses_agree(statement, ages)
 }
 
-// Whether `rival` would be a second answer if one clue were left out.
-spec fn needs_clue(clues: [Statement], left_out: Int, rival: Ages, size: Int) -> Bool {
-  (every person in 0..max_people {
-    if person < size { rival[person] >= 1 }
-  })
-    and every at, clue in clues {
-      if at == left_out { not is_true(clue, rival) } else { allows(clue, rival) }
+// Whether a reader could take these ages for the answer, going by who the people are. An aunt may
+// be younger than her niece, and a grandmother may be from the other side of the family.
+spec fn could_be_ages_of(members: [Member], ages: Ages) -> Bool {
+  members.size <= max_people and every person, member in members {
+    ages[person] >= 1 and every other, relative in members {
+      if relative.role is :parent | :grandparent and member.role is :child | :sibling {
+        ages[other] > ages[person]
+      }
     }
+  }
+}
+
+// Whether `rival` would be a second answer if one clue were left out.
+spec fn needs_clue(clues: [Statement], left_out: Int, rival: Ages, members: [Member]) -> Bool {
+  could_be_ages_of(members, rival) and every at, clue in clues {
+    if at == left_out { not is_true(clue, rival) } else { allows(clue, rival) }
+  }
 }
 
 pub type Riddle {
@@ -55,9 +64,9 @@ pub type Riddle {
   claim every clue in @clues { everyone_is_born(clue, @family.ages) }
   claim every clue in @clues { tenses_agree(clue, @family.ages) }
 
-  // No clue follows from the others, even with all that their births and tenses give away.
+  // No clue follows from the others, even with all that births, tenses and kinship give away.
   claim @rivals.size == @clues.size
-  claim every at, rival in @rivals { needs_clue(@clues, at, rival, @family.members.size) }
+  claim every at, rival in @rivals { needs_clue(@clues, at, rival, @family.members) }
 
   // Every step follows from the clues.
   claim every ages: Ages {
@@ -115,10 +124,10 @@ fn neighbors(rows: [Linear], ages: Ages) -> List<Ages> {
   })
 }
 
-fn is_rival(clues: [Statement], left_out: Int, ages: Ages, size: Int) -> Bool {
-  claim if result { needs_clue(clues, left_out, ages, size) }
+fn is_rival(clues: [Statement], left_out: Int, ages: Ages, family: Family) -> Bool {
+  claim if result { needs_clue(clues, left_out, ages, family.members) }
 
-  for person in 0..size {
+  for person in 0..family.members.size {
     if ages[person] < 1 { return false }
   }
 
@@ -151,8 +160,8 @@ pub fn Riddle.of(family: Family, clues: [Statement]) -> Riddle {
   var rivals = List<Ages>()
   for left_out in 0..size {
     candidates = neighbors(givens[..left_out] + givens[left_out + 1..], family.ages)
-    rival =
-      candidates.first_where(ages => is_rival(clues, left_out, ages, size)) else fail Flaw.redundant
+    rival = candidates.first_where(ages => is_rival(clues, left_out, ages, family))
+      else fail Flaw.redundant
     rivals.push(rival)
   }
 

@@ -43,7 +43,10 @@ fn numerators(rows: [List<Int>], totals: [Int]) -> List<Int> {
 
 fn Question.allows(self, clue: Int, ages: [Int]) -> Bool {
   meaning = reading(@introduction, @clues[clue], ages)
-  meaning.error == 0 and meaning.makes_sense and ages.all(age => age >= 1)
+  meaning.error == 0
+    and meaning.makes_sense
+    and ages.all(age => age >= 1)
+    and reader.fit_introduction(@introduction, ages)
 }
 
 // Looks for a second answer, by letting one clue be wrong by a little and then by more.
@@ -83,8 +86,8 @@ pub fn Question.solve(self) -> List<Int> {
   answer
 }
 
-fn solved(clues: List<Text>) -> List<Int> {
-  Question { introduction: "Tom is out with his mother Maya.", clues }.solve()
+fn solved(clues: List<Text>, relatives: Str = "his mother Maya") -> List<Int> {
+  Question { introduction: "Tom is out with {relatives}.", clues }.solve()
 }
 
 test "the student solves a sound riddle, and complains about others" {
@@ -99,5 +102,20 @@ test "the student solves a sound riddle, and complains about others" {
   expect solved([twice, "Their ages add up to 12."]) fails :impossible
   expect solved([twice, "Fifteen years ago, their ages added up to 24."]) fails :impossible
   expect solved([twice, "When Tom was 20, Maya was 46."]) fails :impossible
-  expect solved(["Their ages add up to 2.", "Tom is as old as Maya."]) fails :needless_clue
+
+  babies: List<Text> = ["Their ages add up to 2.", "Tom is as old as Maya."]
+  expect solved(babies, "his sister Maya") fails :needless_clue
+  expect solved(babies) fails :impossible
+}
+
+test "the student knows that a mother is older than her son, and that an aunt needn't be" {
+  clues: List<Text> = [
+    "Tom is five times as old as he was four years ago.",
+    "When Tom is twice as old as Eva is now, Maya’s and Tom’s ages will add up to 60.",
+    "Eva is four times as old as Tom was when she was as old as he is now.",
+  ]
+
+  // Without the first clue, Tom could only be 10, with Maya 6 and Eva 16.
+  expect solved(clues, "his aunt Maya and his sister Eva") == [5, 33, 8]
+  expect solved(clues, "his mother Maya and his sister Eva") fails :needless_clue
 }
