@@ -1,7 +1,8 @@
 # Notes
 
 ## Open questions about the spec
-- **Does "follows from the others" count what whole numbers and tenses give away?** We take the strict reading: yes. Without any one statement, a second set of positive whole ages has to fit the rest, with their births and tenses.
+- **Does "follows from the others" count what whole numbers, tenses and kinship give away?** We take the strict reading: yes. Without any one statement, a second set of positive whole ages has to fit the rest, with their births and tenses, and with parents and grandparents older than the children.
+- **Should it count what's merely hard to believe, too?** We say no. In about one riddle in 400, a clue only rules out a family such as one with a grandfather of 136, or a father eight years older than his son. Dropping those riddles would take limits that the spec doesn't give.
 - **Is the moment of birth "before their birth"?** We say no, so "when Tom was born" is allowed. Nobody's age is compared or added up at 0.
 
 ## Rules that must always hold

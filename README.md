@@ -35,7 +35,8 @@ rule or a limit. It's proved that in any riddle that passes (src/riddles.stet):
   numbers make all the clues true.
 - There's one clue for each person, and none names anyone outside the family.
 - Nobody is mentioned at a time before their birth, and every tense agrees with the answer.
-- No clue follows from the others. Without it, a second set of positive whole ages fits the rest.
+- No clue follows from the others. Without it, a second set of positive whole ages fits the rest,
+  with the parents and grandparents still older than the children.
 - The key's first numbered equations mean just what the clues do. Each later one follows from them,
   and is the multiple, quotient, sum or difference that its reason says, or else puts in only ages
   that earlier steps found. Every age is reached.

@@ -108,8 +108,8 @@ fn cofactor(rows: [Linear], columns: [Int], column: Int) -> Int {
 }
 
 // With one equation too few, the whole solutions are evenly spaced along a line. Returns the two
-// that are next to `ages`. Births, tenses and being positive each hold on an unbroken stretch of
-// that line, so if neither of the two keeps them all, none further away does.
+// that are next to `ages`. Births, tenses, kinship and being positive each hold on an unbroken
+// stretch of that line, so if neither of the two keeps them all, none further away does.
 fn neighbors(rows: [Linear], ages: Ages) -> List<Ages> {
   columns = List.filled_by(rows.size + 1, column => column)
   direction = columns.map(column => cofactor(rows, columns, column))
@@ -127,8 +127,11 @@ fn neighbors(rows: [Linear], ages: Ages) -> List<Ages> {
 fn is_rival(clues: [Statement], left_out: Int, ages: Ages, family: Family) -> Bool {
   claim if result { needs_clue(clues, left_out, ages, family.members) }
 
-  for person in 0..family.members.size {
+  for person, member in family.members {
     if ages[person] < 1 { return false }
+    for other, relative in family.members {
+      if member.role.descends_from(relative.role) and ages[other] <= ages[person] { return false }
+    }
   }
 
   for at, clue in clues {

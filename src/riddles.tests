@@ -21,7 +21,9 @@ test "each flaw is refused" {
 test "a clue is redundant if whole numbers alone make it follow" {
   // Of the ages that add up to 2, only 1 and 1 are positive.
   clues: List<Statement> = [:total(tom, maya, :now, 2), :compare(at(tom), :times(1), at(maya))]
-  expect Riddle.of(family_aged([1, 1, 0, 0]), clues) fails :redundant
+  var twins = family_aged([1, 1, 0, 0])
+  twins.members[maya].role = :sibling
+  expect Riddle.of(twins, clues) fails :redundant
 }
 
 test "a clue is redundant if births and tenses make it follow" {
