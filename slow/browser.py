@@ -1,0 +1,53 @@
+#!/usr/bin/env python3
+# Tries the built program's SVG in Chromium, which the gate doesn't need. To run it:
+#   stet build && PROGRAM=tmp/main slow/browser.py
+import os
+import re
+import subprocess
+import tempfile
+import zlib
+from pathlib import Path
+
+
+def sheet(*options):
+    command = [os.environ["PROGRAM"], "--seed", "1", *options]
+    return subprocess.run(command, check=True, capture_output=True, encoding="utf-8").stdout
+
+
+def chromium(folder, name, contents, *options):
+    """Opens `contents` as a file of this name, and returns what Chromium prints."""
+    (folder / name).write_text(contents, encoding="utf-8")
+    command = ["chromium", "--headless", "--no-sandbox", f"--user-data-dir={folder}/profile"]
+    command += [*options, (folder / name).as_uri()]
+    done = subprocess.run(command, check=True, capture_output=True, encoding="utf-8", timeout=300)
+    return done.stdout
+
+
+def printed_pages(pdf):
+    """Yields each sheet's size in points, and the matrix that places its first text."""
+    objects = dict(re.findall(rb"(\d+) 0 obj(.*?)endobj", pdf, re.S))
+    for page in objects.values():
+        if b"/Type /Page\n" in page:
+            size = re.search(rb"/MediaBox \[0 0 (\S+) (\S+)\]", page).groups()
+            stream = objects[re.search(rb"/Contents (\d+)", page)[1]].split(b"stream\n", 1)[1]
+            before_text = zlib.decompress(stream).split(b"\nBT\n")[0]
+            matrix = re.findall(rb"(.*) cm\n", before_text)[-1].split()
+            yield [float(number) for number in size], [float(number) for number in matrix]
+
+
+def check_printing(folder):
+    """Each page comes out at the top of an A4 sheet of its own."""
+    svg = sheet("--count", "450", "--part", "riddles")
+    pdf = folder / "sheet.pdf"
+    options = [f"--print-to-pdf={pdf}", "--no-pdf-header-footer", "--disable-pdf-tagging"]
+    chromium(folder, "sheet.svg", svg, *options)
+    pages = list(printed_pages(pdf.read_bytes()))
+    assert len(pages) == 150, f"150 pages took {len(pages)} sheets"
+    for number, ((width, height), matrix) in enumerate(pages, 1):
+        assert abs(width - 595.3) < 1 and abs(height - 841.9) < 1, (width, height)
+        shift = matrix[5] / matrix[3]
+        assert abs(shift) < 1, f"page {number} is {shift:.1f} pixels out of place"
+
+
+with tempfile.TemporaryDirectory() as folder:
+    check_printing(Path(folder))
