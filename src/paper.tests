@@ -48,6 +48,25 @@ fn read_mark(source: Str, top: F64) -> Mark {
   Mark { tag, attributes, text: text.trim(), top }
 }
 
+fn pixels(length: Str) -> F64 {
+  if length.strip_suffix("mm") is some(mm) { return number_in(mm) * 96.0 / 25.4 }
+  number_in(length.trim_suffix("px"))
+}
+
+// A browser cuts the picture into sheets, and may round their height to a whole pixel. Unless
+// that's exactly a page's height, each page is printed further out of place than the one before.
+fn check_sheets(svg: Str, count: Int) {
+  size = between(svg, "@page \{ size: ", ";").replace("A4", "210mm 297mm")
+  [width, height] = size.words().map(pixels) else panic("{size} isn't a paper size")
+  expect width.round() == pixels("210mm").round() and height.round() == pixels("297mm").round()
+  expect height == a4_height
+
+  root = between(svg, "<svg ", ">")
+  expect between(root, `viewBox="`, `"`) == "0 0 {width} {F64(count) * height}"
+  expect pixels(between(root, `width="`, `"`)) == width
+  expect pixels(between(root, `height="`, `"`)) == F64(count) * height
+}
+
 // Also checks that each page is an A4 sheet further down, and that the picture shows them all.
 fn marks_by_page(svg: Str) -> List<List<Mark>> {
   var pages = List<List<Mark>>(), tops = List<F64>()
@@ -66,8 +85,7 @@ fn marks_by_page(svg: Str) -> List<List<Mark>> {
     }
   }
 
-  expect between(svg, `viewBox="`, `"`) == "0 0 794 {F64(pages.size) * a4_height}"
-  expect between(svg, `width="210mm" height="`, `"`) == "{297 * pages.size}mm"
+  check_sheets(svg, pages.size)
   pages
 }
 
