@@ -28,7 +28,7 @@ pub type Anchor = start | middle | end
 
 pub const stylesheet: Html = """
   <style>
-  @page \{ size: A4; margin: 0 }
+  @page \{ size: 794px 1123px; margin: 0 }
   text \{ font-family: Helvetica, Arial, "Liberation Sans", sans-serif; fill: #22262b }
   .title \{ font-size: 24px; font-family: Georgia, "Liberation Serif", serif; font-weight: bold }
   .heading \{ font-size: 16px; font-weight: bold }

@@ -2,6 +2,8 @@
 import markup
 import ./drawing { Block, px }
 
+// This is A4 to the nearest pixel, as in the stylesheet. A browser may cut its sheets at whole
+// pixels, so with a size in millimetres, the pages of a long sheet would creep up the paper.
 const page_width = 794.0
 const page_height = 1123.0
 const margin = 56.0
@@ -53,7 +55,7 @@ pub fn document(title: Str, pages: [Page], footer: Str) -> Text {
 
   height = F64(pages.size) * page_height
   svg: Html = """
-    <svg xmlns="http://www.w3.org/2000/svg" width="210mm" height="{pages.size * 297}mm" viewBox="0 0 {px(page_width)} {px(height)}">
+    <svg xmlns="http://www.w3.org/2000/svg" width="{px(page_width)}" height="{px(height)}" viewBox="0 0 {px(page_width)} {px(height)}">
     <title>{title}</title>
     {drawing.stylesheet}
     <rect width="100%" height="100%" fill="#fff"/>
