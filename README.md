@@ -63,5 +63,9 @@ models that see just the finished SVG or text (src/printed.tests):
   the thin bar that sets a time. A script also measures the bars on a long sheet.
 
 It's only tested that the search finds a riddle at all, that initials differ, and that the command
-prints the sheet that its options ask for. The tests see where each piece of text is put, but use no
-font, so nothing checks how wide it comes out.
+prints the sheet that its options ask for.
+
+The gate's tests see where each piece of text is put, but use no font and no browser. After changing
+the layout, run `stet build && PROGRAM=tmp/main slow/browser.py`. It checks in Chromium that text
+stays inside the margins and clear of other text, and that 150 pages each print in place. No other
+browser has been tried.

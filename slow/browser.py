@@ -1,6 +1,9 @@
 #!/usr/bin/env python3
 # Tries the built program's SVG in Chromium, which the gate doesn't need. To run it:
 #   stet build && PROGRAM=tmp/main slow/browser.py
+import html
+import itertools
+import json
 import os
 import re
 import subprocess
@@ -49,5 +52,34 @@ def check_printing(folder):
         assert abs(shift) < 1, f"page {number} is {shift:.1f} pixels out of place"
 
 
+# This goes by where the letters are set, since the ink of an underscore sticks out past that.
+MEASURE = """
+const pages = [...document.querySelectorAll(".page")].map(page =>
+  [...page.querySelectorAll("text")].filter(text => text.textContent).map(text => {
+    const start = text.getStartPositionOfChar(0).matrixTransform(text.getCTM())
+    const left = Math.round(start.x), right = Math.round(start.x + text.getComputedTextLength())
+    return [text.textContent, left, right, start.y]
+  }))
+document.body.textContent = JSON.stringify(pages)
+"""
+
+
+def check_widths(folder):
+    """In real fonts, all text is between the margins, and none runs into its neighbor."""
+    svg = sheet("--count", "600")
+    page = f"<meta charset='utf-8'><body style='margin: 0'>{svg}<script>{MEASURE}</script>"
+    dom = chromium(folder, "sheet.html", page, "--dump-dom")
+    pages = json.loads(html.unescape(re.search(r"<body[^>]*>(\[.*\])", dom)[1]))
+    assert len(pages) == svg.count("class='page'")
+    for texts in pages:
+        texts.sort(key=lambda text: text[1])
+        for text, left, right, _ in texts:
+            assert 56 <= left < right <= 738, f"{text} runs from {left} to {right}"
+
+        for (first, _, right, y), (second, left, _, other_y) in itertools.combinations(texts, 2):
+            assert right <= left or abs(y - other_y) > 10, f"{first} runs into {second}"
+
+
 with tempfile.TemporaryDirectory() as folder:
     check_printing(Path(folder))
+    check_widths(Path(folder))
