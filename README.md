@@ -50,8 +50,9 @@ It's also proved that the search only returns riddles with (src/promises.stet):
 - A child of 4 to 18, no two people of one age, no two relatives of one kind, and parents at least
   20 years older than their children.
 
-A sheet is proved to hold as many riddles as were asked for. A clue's bars are proved to run from
-the right births to the right times, and the longer one to be cut as the comparison says
+A sheet is proved to hold as many riddles as were asked for, with the people and "when" clues of the
+level that was asked for, or else of each level for a third of the sheet. A clue's bars are proved to
+run from the right births to the right times, and the longer one to be cut as the comparison says
 (src/bars.stet).
 
 **Those proofs stop before the page.** They're about clues, equations and bars as data, with the

@@ -57,6 +57,15 @@ test "it prints the sheet that its options ask for" with scenarios {
   })
 }
 
+test "--level sets every riddle's level" with scenarios {
+  with_tool(() => {
+    (level, whens) = each(("easy", 0), ("medium", 1), ("hard", 2))
+    text = run_command("-s 9 -n 6 -f text --part riddles --level {level}").stdout
+    expect text.split_text("Riddle ").list()[1..].map(riddle => riddle.lower_ascii().count("when "))
+      == List.filled(6, whens)
+  })
+}
+
 test "by default it prints six riddles that get harder, and their key" with scenarios {
   with_tool(() => {
     sheet = worksheets.make(Recipe { seed: 9, count: 6, level: none })

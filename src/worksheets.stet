@@ -21,6 +21,13 @@ pub data Recipe { seed: u64, count: Count, level: Level? }
 pub data Worksheet { recipe: Recipe, riddles: List<Riddle> }
 
 pub fn Recipe.level_of(self, index: Int) -> Level {
+  // A level that's asked for is kept. Otherwise each level has a third of the sheet.
+  claim if @level is some(chosen) { result == chosen }
+  claim if @level is none and 0 <= index < @count {
+    result
+      == if 3 * index < @count { :easy } else if 3 * index < 2 * @count { :medium } else { :hard }
+  }
+
   @level else Level.all[index * Level.all.size / @count]
 }
 
