@@ -1,6 +1,7 @@
 // Works out the bars that show why a clue is true. All lengths and times are in years.
 import ./english
 import ./families { Family }
+import ./promises { times_of }
 import ./statements { Ages, Mention, Person, Statement, Time, is_true, years_until }
 
 // A life from birth until some time, where 0 is today. `pieces` are the lengths that it's cut into.
@@ -27,6 +28,21 @@ spec fn show_ages(bars: [Bar], clue: Statement, ages: Ages) -> Bool {
     :total(first, second, time, _) =>
       bars.size >= 2 and spans(bars[0], first, time, ages) and spans(bars[1], second, time, ages)
     :aged(mention, _) => bars.size >= 1 and spans(bars[0], mention.person, mention.time, ages)
+  }
+}
+
+// Whether the time is a "when", and the bar is the age that sets it.
+spec fn shows_clock(bar: Bar, time: Time, ages: Ages) -> Bool {
+  time is :when(_, clock, _) and spans(bar, clock, time, ages)
+}
+
+// Whether the bars after the clue's own ages are the thin ones, and each sets one of its times.
+spec fn rest_set_times(bars: [Bar], clue: Statement, ages: Ages) -> Bool {
+  (first, last) = times_of(clue)
+  own = if clue is :aged(_, _) { 1 } else { 2 }
+  every at, bar in bars {
+    bar.sets_time == (at >= own)
+      and (at < own or shows_clock(bar, first, ages) or shows_clock(bar, last, ages))
   }
 }
 
@@ -103,6 +119,7 @@ pub fn for_today(family: Family) -> List<Bar> {
 // Returns a bar for each age in the clue, and then one for anyone else whose age sets a time.
 pub fn for_clue(family: Family, clue: Statement) -> List<Bar> {
   claim show_ages(result, clue, family.ages)
+  claim rest_set_times(result, clue, family.ages)
   claim every bar in result { bar.start == -family.ages[bar.person] }
   claim if is_true(clue, family.ages) { show_comparison(result, clue) }
   claim if is_true(clue, family.ages) {

@@ -94,7 +94,7 @@ pub spec fn shapes_differ(clues: [Statement]) -> Bool {
 }
 
 // Returns the times of the clue's first and last ages.
-spec fn times_of(clue: Statement) -> (Time, Time) {
+pub spec fn times_of(clue: Statement) -> (Time, Time) {
   match clue {
     :compare(left, _, right) => (left.time, right.time)
     :total(_, _, time, _) => (time, time)
