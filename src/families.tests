@@ -15,6 +15,14 @@ test "a family has its own initials and believable ages" (seed: u64, size: Famil
   }
 }
 
+test "a name goes with its owner's pronoun" (seed: u64, size: FamilySize) {
+  var rng = random.new(seed)
+  for member in invent(edit rng, size).members {
+    expect female_names.has(member.name) == (member.gender.subject == "she")
+    expect male_names.has(member.name) == (member.gender.subject == "he")
+  }
+}
+
 test "no initial looks like a digit or a times sign" {
   for name in female_names + male_names { expect not "IOX".has(name[0]) }
 }

@@ -25,6 +25,12 @@ test "a sheet says how to make it again" with scenarios {
   })
 }
 
+test "without --seed, the riddles are new each time" with scenarios {
+  with_tool(() => {
+    expect run_command("-f text").stdout != run_command("-f text").stdout
+  })
+}
+
 test "it saves what it would have printed" with scenarios {
   with_tool(() => {
     expect run_command("-s 7 -o sheet") == CommandResult {}
