@@ -47,8 +47,8 @@ It's also proved that the search only returns riddles with (src/promises.stet):
 - Tidy clues as NOTES.md defines them, at least one ratio, and no two clues of one shape.
 - Nobody mentioned above 95, and nobody's age compared or added up at 0.
 - At most 18 numbered equations, in which no coefficient is above 12 and no total above 300.
-- A child of 4 to 18, no two people of one age, no two relatives of one kind, and parents at least
-  20 years older than their children.
+- A child of 4 to 18, no two people of one age or initial, no two relatives of one kind, and parents
+  at least 20 years older than their children.
 
 A sheet is proved to hold as many riddles as were asked for, with the people and "when" clues of the
 level that was asked for, or else of each level for a third of the sheet. A clue's bars are proved to
@@ -63,8 +63,8 @@ models that see just the finished SVG or text (src/printed.tests):
 - A ruler measures the bars under each sentence against the axis, with their labels, their sums and
   the thin bar that sets a time. A script also measures the bars on a long sheet.
 
-It's only tested that the search finds a riddle at all, that initials differ, and that the command
-prints the sheet that its options ask for.
+It's only tested that the search finds a riddle at all, and that the command prints the sheet that
+its options ask for.
 
 The gate's tests see where each piece of text is put, but use no font and no browser. After changing
 the layout, run `stet build && PROGRAM=tmp/main slow/browser.py`. It checks in Chromium that text

@@ -75,8 +75,10 @@ pub fn pick<T: Copy>(edit rng: random.Rng, choices: [T]) -> T {
 }
 
 fn new_member(edit rng: random.Rng, role: Role, gender: Gender, others: [Member]) -> Member {
+  claim every other in others { other.initial() != result.initial() }
+
   names = if gender == :female { female_names } else { male_names }
-  free = names.filter(name => not others.any(other => name.starts_with(other.initial())))
+  free = names.filter(name => not others.any(other => name.first_bytes(1) == other.initial()))
   Member { name: pick(edit rng, free), gender, role }
 }
 
@@ -106,6 +108,9 @@ fn years_older_than_child(edit rng: random.Rng, role: Role, generation: Int) -> 
 pub fn invent(edit rng: random.Rng, size: FamilySize) -> Family {
   claim result.members.size == size
   claim is_believable(result.members, result.ages)
+  claim every at, member in result.members {
+    every earlier in 0..at { result.members[earlier].initial() != member.initial() }
+  }
 
   child_age = rng.between(4, 18)
   generation = rng.between(26, 35)
@@ -115,6 +120,10 @@ pub fn invent(edit rng: random.Rng, size: FamilySize) -> Family {
   var members = List<Member>(), ages: Ages = [0; max_people]
   for person, (role, gender) in kinds {
     invariant members.size == person
+    invariant every at, member in members {
+      every earlier in 0..at { members[earlier].initial() != member.initial() }
+    }
+
     invariant every later in person..max_people { ages[later] == 0 }
     invariant every at, member in members {
       (member.role, member.gender) == kinds[at]
