@@ -4,6 +4,8 @@
 - **Does "follows from the others" count what whole numbers, tenses and kinship give away?** We take the strict reading: yes. Without any one statement, a second set of positive whole ages has to fit the rest, with their births and tenses, and with parents and grandparents older than the children.
 - **Should it count what's merely hard to believe, too?** We say no. In about one riddle in 400, a clue only rules out a family such as one with a grandfather of 136, or a father eight years older than his son. Dropping those riddles would take limits that the spec doesn't give.
 - **Is the moment of birth "before their birth"?** We say no, so "when Tom was born" is allowed. Nobody's age is compared or added up at 0.
+- **May a sheet have the same riddle twice, under other names?** We say yes: each is drawn without looking at the others. It happens on about 1 in 100 sheets of 30 easy riddles. Ruling it out would need a limit on the count, since the riddles would run out.
+- **Does the key have to take the shortest way?** We say no. About one key in 350 comes back to an equation that it already has, as by dividing it by 2 and later doubling it. It could refer back instead.
 
 ## Rules that must always hold
 1. A riddle has exactly one answer, and it's the one in the key.
