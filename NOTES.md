@@ -1,11 +1,7 @@
 # Notes
 
 ## Open questions about the spec
-- **Does "follows from the others" count what whole numbers, tenses and kinship give away?** We take the strict reading: yes. Without any one statement, a second set of positive whole ages has to fit the rest, with their births and tenses, and with parents and grandparents older than the children.
-- **Should it count what's merely hard to believe, too?** We say no. In about one riddle in 400, a clue only rules out a family such as one with a grandfather of 136, or a father eight years older than his son. Dropping those riddles would take limits that the spec doesn't give.
-- **Is the moment of birth "before their birth"?** We say no, so "when Tom was born" is allowed. Nobody's age is compared or added up at 0.
-- **May a sheet have the same riddle twice, under other names?** We say yes: each is drawn without looking at the others. It happens on about 1 in 100 sheets of 30 easy riddles. Ruling it out would need a limit on the count, since the riddles would run out.
-- **Does the key have to take the shortest way?** We say no. About one key in 350 comes back to an equation that it already has, as by dividing it by 2 and later doubling it. It could refer back instead.
+- **In a key by substitution, does `4M = 48` "only repeat" `48 = 4M`?** We say no, since `M = 12` doesn't count as a repeat of `12 = M` either. So that row is `4M = 48, so M = 12`. The same terms in another order on the same sides do count as a repeat.
 
 ## Rules that must always hold
 1. A riddle has exactly one answer, and it's the one in the key.
@@ -14,7 +10,9 @@
 4. "Was" is only said of the past, and "will be" of the future.
 5. No statement follows from the others.
 6. The English, the equation and the bars for a statement all say the same thing.
-7. Every step in the key follows from the riddle's equations.
+7. Every step in the key follows from the riddle's equations, and is what its reason says, by either method.
+8. Every riddle has a key by substitution, which reaches every age without adding or subtracting equations.
+9. The riddles, answers, bars and footer are the same by either method.
 
 ## Other rules
 - A family is a child of 4 to 18 and up to three relatives: parents, siblings, grandparents, an aunt or an uncle. No two share an age, an initial or a word such as "sister". Parents are at least 20 years older than their children.
@@ -22,8 +20,20 @@
 - A riddle has one clue for each person, no two of the same shape. At least one is a ratio, and at least two tenses appear.
 - Tidy means up to six times as old, down to a quarter as old, totals that are multiples of 5, and differences of up to 10, or a multiple of 5 between today's ages.
 - Nobody is mentioned at an age above 95.
-- A key has at most 18 numbered equations, with no coefficient above 12 and no total above 300.
+- A clue follows from the others unless, without it, a second set of positive whole ages fits the rest, with their births and tenses, and with parents and grandparents older than the children. Those ages may be hard to believe, such as a grandfather of 136.
+- "When Tom was born" is allowed, but nobody's age is compared or added up at 0.
+- A sheet may have the same riddle twice, under other names.
+- A key by elimination has at most 18 numbered equations, with no coefficient above 12 and no total above 300. A key by substitution has no such limits.
+- A key needn't take the shortest way, and may come back to an equation that it already has.
 - A sentence has at most one "when". "She" or "he" is only used if it fits just one person named so far, and "her son" if there is just one.
 - The key starts on a new page. The text format has no bars.
 - The count has no upper limit, but the whole sheet is held in memory, at about 45 KB for each riddle in an SVG.
 - `--out` replaces a file that's already there.
+
+## A key by substitution
+Each clue has the same rows as by elimination, without "Collect terms". Its last row is numbered, and starts out *open*. These steps repeat until no equation is open:
+1. **Choose** an open equation, which is then no longer open, and a letter that doesn't cancel out of it. Prefer, in this order: no fraction in solving for it; the fewest letters that don't cancel; a letter that's alone on the left and absent from the right; the lowest equation number; the first letter in the "Let" line.
+2. **Solve** for the letter, unless it's already alone in that way. A coefficient other than 1 is shown first, positive, as in `2F = 26, so F = 13`, unless that half only repeats the equation. A fraction is in lowest terms, over one denominator.
+3. **Put** the result in each open equation that shows the letter, lowest number first, by copying it as printed with the letter replaced. What goes in is bracketed if it has a + or −, unless it's a whole side. "Simplify" then gathers each side separately, or "Multiply by 4" does so with the least number that clears the fractions. That row is left out if it only repeats the one above, perhaps in another order. The last row is numbered, and is open in place of the old equation.
+
+Then each solved equation that still has letters on the right gets one row that puts in their ages, last solved first. A row's number stands for what follows its "so". In the SVG, the heading is "Solution by substitution."
