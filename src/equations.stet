@@ -13,6 +13,17 @@ pub spec fn value(linear: Linear, ages: Ages) -> Int {
     + linear.constant
 }
 
+// Whether `result` is `a` times `first` plus `b` times `second`, number for number.
+pub spec fn is_mix(result: Linear, a: Int, first: Linear, b: Int, second: Linear) -> Bool {
+  result.constant == a * first.constant + b * second.constant and every person in 0..max_people {
+    result.terms[person] == a * first.terms[person] + b * second.terms[person]
+  }
+}
+
+pub spec fn is_multiple(result: Linear, factor: Int, source: Linear) -> Bool {
+  is_mix(result, factor, source, 0, source)
+}
+
 pub fn number(constant: Int) -> Linear { Linear { constant } }
 
 pub fn age_of(person: Person) -> Linear {
@@ -38,6 +49,26 @@ pub fn Linear.plus(self, other: Linear, factor: Int = 1) -> Linear {
 pub fn Linear.minus(self, other: Linear) -> Linear { @plus(other, -1) }
 
 pub fn Linear.times(self, factor: Int) -> Linear { number(0).plus(self, factor) }
+
+// Returns the largest number that divides all of its numbers, or 0 if they're all 0.
+pub fn Linear.common_factor(self) -> Int {
+  var factor = @constant.abs()
+  for term in @terms { factor = factor.gcd(term) }
+  factor
+}
+
+pub fn Linear.divided(self, divisor: Int) -> Linear {
+  require divisor > 0, @constant % divisor == 0
+  require every person in 0..max_people { @terms[person] % divisor == 0 }
+
+  claim every ages: Ages { divisor * value(result, ages) == value(self, ages) }
+  claim is_multiple(self, divisor, result)
+
+  var quotient = self
+  for person in 0..max_people { quotient.terms[person] /= divisor }
+  quotient.constant /= divisor
+  quotient
+}
 
 // Returns the people whose ages it depends on.
 pub fn Linear.unknowns(self) -> List<Person> {

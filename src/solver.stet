@@ -1,5 +1,5 @@
 // Solves equations as a student would, by elimination and then substitution, and keeps each step.
-import ./equations { Linear, age_of, value }
+import ./equations { Linear, age_of, is_mix, is_multiple, value }
 import ./statements { Ages, Person, max_people }
 
 // A position in the list of steps.
@@ -24,17 +24,6 @@ pub spec fn all_hold(givens: [Linear], ages: Ages) -> Bool {
 
 pub spec fn steps_hold(steps: [Step], ages: Ages) -> Bool {
   every step in steps { value(step.equation, ages) == 0 }
-}
-
-// Whether `result` is `a` times `first` plus `b` times `second`, number for number.
-spec fn is_mix(result: Linear, a: Int, first: Linear, b: Int, second: Linear) -> Bool {
-  result.constant == a * first.constant + b * second.constant and every person in 0..max_people {
-    result.terms[person] == a * first.terms[person] + b * second.terms[person]
-  }
-}
-
-spec fn is_multiple(result: Linear, factor: Int, source: Linear) -> Bool {
-  is_mix(result, factor, source, 0, source)
 }
 
 // Whether the equation is like T = 8.
@@ -107,19 +96,6 @@ fn upright(equation: Linear) -> Linear {
   if equation.constant > 0 { equation.times(-1) } else { equation }
 }
 
-fn divided(equation: Linear, divisor: Int) -> Linear {
-  require divisor > 0, equation.constant % divisor == 0
-  require every person in 0..max_people { equation.terms[person] % divisor == 0 }
-
-  claim every ages: Ages { divisor * value(result, ages) == value(equation, ages) }
-  claim is_multiple(equation, divisor, result)
-
-  var quotient = equation
-  for person in 0..max_people { quotient.terms[person] /= divisor }
-  quotient.constant /= divisor
-  quotient
-}
-
 fn Working.equation(self, line: Line) -> Linear { @steps[line].equation }
 
 fn Working.write(edit self, reason: Reason, equation: Linear) -> Line {
@@ -144,10 +120,9 @@ fn Working.multiply(edit self, line: Line, factor: Int) -> Line {
 
 fn Working.simplify(edit self, line: Line) -> Line {
   equation = @equation(line)
-  var divisor = equation.constant.abs()
-  for term in equation.terms { divisor = divisor.gcd(term) }
+  divisor = equation.common_factor()
   if divisor <= 1 { return line }
-  @write(:divide(line, divisor), divided(equation, divisor))
+  @write(:divide(line, divisor), equation.divided(divisor))
 }
 
 // Each of `known` is a line that should give one age, as in T = 8.
