@@ -1,8 +1,9 @@
 import ./samples { at, family_aged, maya, tom }
 
-fn all_rows(riddle: Riddle) -> List<Row> {
-  List.filled_by(riddle.clues.size, line => clue_rows(riddle, line)).join([])
-    + solution_rows(riddle)
+fn all_rows(riddle: Riddle, method: Method) -> List<Text> {
+  rows = List.filled_by(riddle.clues.size, line => clue_rows(riddle, line, method)).join([])
+    + solution_rows(riddle, method)
+  rows.map(row => copy "{row.reason} | {row.equation} {row.label}".trim())
 }
 
 test "a whole solution" {
@@ -12,7 +13,7 @@ test "a whole solution" {
   ])
 
   expect definitions(riddle.family) == "Let T and M be the ages of Tom and Maya today."
-  expect all_rows(riddle).map(row => copy "{row.reason} | {row.equation} {row.label}".trim()) == [
+  expect all_rows(riddle, :elimination) == [
     "Clue 1 | T + 6 = M/2",
     "Multiply by 2 | 2T + 12 = M",
     "Collect terms | M − 2T = 12 (1)",
@@ -32,5 +33,34 @@ test "a clue that's already simple has one row" {
     :compare(at(maya), :times(2), at(tom, :ahead(6))),
   ])
 
-  expect clue_rows(riddle, 0) == [Row { reason: "Clue 1", equation: "M + T = 54", label: "(1)" }]
+  expect clue_rows(riddle, 0, each(Method.all))
+    == [Row { reason: "Clue 1", equation: "M + T = 54", label: "(1)" }]
+}
+
+test "a substitution copies an equation in the order that it was printed in" {
+  riddle = Riddle.of(family_aged([14, 42, 0, 0]), [
+    :total(maya, tom, :now, 56),
+    :compare(at(maya), :times(3), at(tom)),
+  ])
+
+  expect all_rows(riddle, :substitution) == [
+    "Clue 1 | M + T = 56 (1)",
+    "Clue 2 | M = 3T (2)",
+    "Put (2) in (1) | 3T + T = 56",
+    "Simplify | 4T = 56 (3)",
+    "Solve (3) for T | T = 14 (4)",
+    "Put T = 14 in (2) | M = 3 × 14, so M = 42 (5)",
+  ]
+}
+
+test side_with {
+  "R", "R", "V + 1"           => "V + 1"
+  "S + 8", "R", "V + 1"       => "S + 8"
+  "60 − R", "R", "V + 1"      => "60 − (V + 1)"
+  "60 − R", "R", "3V"         => "60 − 3V"
+  "12R − 16", "R", "V − 1"    => "12(V − 1) − 16"
+  "6R − 6", "R", "8"          => "6 × 8 − 6"
+  "2R + C", "R", "5C/8"       => "2 × 5C/8 + C"
+  "8 − 2R", "R", "(7 − 3D)/4" => "8 − 2((7 − 3D)/4)"
+  "(3R − 7)/4", "R", "9"      => "(3 × 9 − 7)/4"
 }

@@ -1,5 +1,6 @@
 import cli
 import io
+import ./algebra { Method }
 import ./maker { Level }
 import ./plain_text
 import ./svg_sheet
@@ -9,12 +10,13 @@ type Format = svg | text
 
 // Makes a worksheet of family age riddles, with a key.
 data Options {
-  count: Count = 6,       // how many riddles to make
-  level: Level?,          // how hard they are; without this, they get harder as they go
-  seed: u64?,             // the same seed makes the same riddles; without this, they're new
-  part: Part = :both,     // what to include
-  format: Format = :svg,  // only the SVG has the bars
-  out: cli.File?,         // where to save it; without this, it's printed
+  count: Count = 6,               // how many riddles to make
+  level: Level?,                  // how hard they are; without this, they get harder as they go
+  seed: u64?,                     // the same seed makes the same riddles; without this, they're new
+  part: Part = :both,             // what to include
+  method: Method = :elimination,  // how the key solves the equations
+  format: Format = :svg,          // only the SVG has the bars
+  out: cli.File?,                 // where to save it; without this, it's printed
 }
 
 Options is cli.Cli {
@@ -22,6 +24,7 @@ Options is cli.Cli {
   level as "-l --level",
   seed as "-s --seed",
   part as "--part",
+  method as "-m --method",
   format as "-f --format",
   out as "-o --out"
 }
@@ -34,8 +37,8 @@ fn main() -> u8 {
   seed = options.seed else u64(Random.below(fresh_seeds))
   sheet = worksheets.make(Recipe { seed, count: options.count, level: options.level })
   output = match options.format {
-    :svg => svg_sheet.render(sheet, options.part)
-    :text => plain_text.render(sheet, options.part)
+    :svg => svg_sheet.render(sheet, options.part, options.method)
+    :text => plain_text.render(sheet, options.part, options.method)
   }
 
   io.save_or_print(options.out?.path(), add => add(output)) catch e {

@@ -41,7 +41,9 @@ test "it saves what it would have printed" with scenarios {
 
 test "a bad option exits with 2, and a failed save with 1" with scenarios {
   with_tool(() => {
-    for options in ["-n 0", "-n x", "--level impossible", "--seed -1", "--part all", "extra"] {
+    for options in [
+      "-n 0", "-n x", "--level impossible", "--seed -1", "--part all", "-m add", "extra",
+    ] {
       result = run_command(options)
       expect result.exit_code == 2 and result.stdout == "" and result.stderr.starts_with("ages: ")
     }
@@ -54,12 +56,12 @@ test "a bad option exits with 2, and a failed save with 1" with scenarios {
 // This ties the command to the sheets that printed.tests checks.
 test "it prints the sheet that its options ask for" with scenarios {
   with_tool(() => {
-    (part, level) = (each(Part.all), each(Level.all))
+    (part, level, method) = (each(Part.all), each(Level.all), each(Method.all))
     sheet = worksheets.make(Recipe { seed: 9, count: 2, level })
-    options = "--seed 9 --count 2 --level {level.name} --part {part.name}"
-    expect run_command(options) == CommandResult { stdout: svg_sheet.render(sheet, part) }
+    options = "--seed 9 --count 2 --level {level.name} --part {part.name} -m {method.name}"
+    expect run_command(options) == CommandResult { stdout: svg_sheet.render(sheet, part, method) }
     expect run_command("{options} --format text")
-      == CommandResult { stdout: plain_text.render(sheet, part) }
+      == CommandResult { stdout: plain_text.render(sheet, part, method) }
   })
 }
 
@@ -75,7 +77,7 @@ test "--level sets every riddle's level" with scenarios {
 test "by default it prints six riddles that get harder, and their key" with scenarios {
   with_tool(() => {
     sheet = worksheets.make(Recipe { seed: 9, count: 6, level: none })
-    expect run_command("--seed 9").stdout == svg_sheet.render(sheet, :both)
+    expect run_command("--seed 9").stdout == svg_sheet.render(sheet, :both, :elimination)
   })
 }
 

@@ -1,5 +1,5 @@
 // Writes a worksheet as text, for a terminal or to paste elsewhere.
-import ./algebra
+import ./algebra { Method }
 import ./english
 import ./riddles { Riddle }
 import ./worksheets { Part, Worksheet }
@@ -13,10 +13,10 @@ fn riddle_lines(riddle: Riddle) -> List<Text> {
   lines + [english.question]
 }
 
-fn key_lines(riddle: Riddle) -> List<Text> {
+fn key_lines(riddle: Riddle, method: Method) -> List<Text> {
   var rows = List<algebra.Row>()
-  for line in 0..riddle.clues.size { rows.append(algebra.clue_rows(riddle, line)) }
-  rows.append(algebra.solution_rows(riddle))
+  for line in 0..riddle.clues.size { rows.append(algebra.clue_rows(riddle, line, method)) }
+  rows.append(algebra.solution_rows(riddle, method))
 
   width = rows.map(row => row.reason.char_count()).max() else 0
   working =
@@ -24,7 +24,7 @@ fn key_lines(riddle: Riddle) -> List<Text> {
   [english.answer(riddle.family), algebra.definitions(riddle.family)] + working
 }
 
-pub fn render(sheet: Worksheet, part: Part) -> Text {
+pub fn render(sheet: Worksheet, part: Part, method: Method = :elimination) -> Text {
   var text = "{worksheets.title}\n"
   if part.has_riddles {
     text.add("{worksheets.instructions}\n")
@@ -35,7 +35,7 @@ pub fn render(sheet: Worksheet, part: Part) -> Text {
 
   if part.has_key {
     for at, riddle in sheet.riddles {
-      text.add("\nAnswer {at + 1}\n{key_lines(riddle).join("\n")}\n")
+      text.add("\nAnswer {at + 1}\n{key_lines(riddle, method).join("\n")}\n")
     }
   }
 

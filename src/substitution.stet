@@ -21,6 +21,10 @@ pub data Step { reason: Reason, equation: Equation }
 
 type Working { ages: Ages, steps: List<Step> }
 
+pub fn Equation.times(self, factor: Int) -> Equation {
+  Equation { left: @left.times(factor), right: @right.times(factor) }
+}
+
 fn Equation.net(self) -> Linear { @left.minus(@right) }
 
 fn Equation.shows(self, person: Person) -> Bool {

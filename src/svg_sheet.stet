@@ -1,6 +1,6 @@
 // Lays out a worksheet for printing. The key begins on a page of its own.
 import markup
-import ./algebra { Row }
+import ./algebra { Method, Row }
 import ./drawing { Block, px }
 import ./english
 import ./families { Family }
@@ -79,7 +79,12 @@ fn subheading(bold: Str, rest: Str = "") -> Block {
   block
 }
 
-fn key_blocks(number: Int, riddle: Riddle) -> List<Block> {
+table solution_heading(method: Method) -> Str {
+  :elimination  => "Solution."
+  :substitution => "Solution by substitution."
+}
+
+fn key_blocks(number: Int, riddle: Riddle, method: Method) -> List<Block> {
   family = riddle.family
   var answer = Block { height: 4.0 }
   answer.paragraph("Riddle {number}: {english.answer(family)}", :heading)
@@ -87,17 +92,17 @@ fn key_blocks(number: Int, riddle: Riddle) -> List<Block> {
 
   var equations = subheading("Equations.", algebra.definitions(family))
   for line in 0..riddle.clues.size {
-    equations.append(rows_block(family, algebra.clue_rows(riddle, line)))
+    equations.append(rows_block(family, algebra.clue_rows(riddle, line, method)))
   }
 
-  var solution = subheading("Solution.")
-  solution.append(rows_block(family, algebra.solution_rows(riddle)))
+  var solution = subheading(solution_heading(method))
+  solution.append(rows_block(family, algebra.solution_rows(riddle, method)))
   solution.height += 10.0
   solution.line((0.0, solution.height - 3.0), (drawing.width, solution.height - 3.0), :rule)
   [answer, equations, solution]
 }
 
-pub fn render(sheet: Worksheet, part: Part) -> Text {
+pub fn render(sheet: Worksheet, part: Part, method: Method = :elimination) -> Text {
   var all = List<Page>()
   count = sheet.riddles.size
   if part.has_riddles {
@@ -115,7 +120,7 @@ pub fn render(sheet: Worksheet, part: Part) -> Text {
   if part.has_key {
     blank = Page { title: worksheets.title, subtitle: timeline.legend, aside: "Answer key" }
     all.append(
-      pages.flow(blank, List.filled_by(count, at => key_blocks(at + 1, sheet.riddles[at])))
+      pages.flow(blank, List.filled_by(count, at => key_blocks(at + 1, sheet.riddles[at], method)))
     )
   }
 
