@@ -88,3 +88,333 @@ test "--out replaces a file that's already there" with scenarios {
     expect read_file("sheet") == run_command("-s 7 -n 1 -f text").stdout
   })
 }
+
+test "an unknown method is refused, and the message names the known ones" with scenarios {
+  with_tool(() => {
+    stderr = "ages: --method has to be one of elimination, substitution (see --help)\n"
+    expect run_command("--method graphing") == CommandResult { exit_code: 2, stderr }
+  })
+}
+
+fn expect_output(options: Str, stdout: Str) {
+  with_tool(() => { expect run_command(options) == CommandResult { stdout } })
+}
+
+test "easy riddles and their key by substitution" with scenarios {
+  expect_output(
+    "--seed 11 --count 4 --level easy --format text --method substitution",
+    """
+      How Old Are They Now?
+      All ages are whole numbers of years. Count “ago” and “in” from today.
+
+      Riddle 1
+      Grace is at the zoo with her mother Amara.
+        1. Three years ago, Grace was half as old as she will be in two years.
+        2. One year ago, Amara was six times as old as her daughter was then.
+      How old are they now?
+
+      Riddle 2
+      Felix is doing a jigsaw with his mother Eva.
+        1. Eva is three times as old as her son will be in three years.
+        2. Eva is 35 years older than her son.
+      How old are they now?
+
+      Riddle 3
+      Rosa is at a wedding with her brother Victor.
+        1. Eight years ago, Rosa was twice as old as her brother was then.
+        2. Victor is one year younger than his sister.
+      How old are they now?
+
+      Riddle 4
+      Sofia is waiting for a train with her uncle Zach.
+        1. One year ago, Sofia was a third as old as her uncle was then.
+        2. In four years, their ages will add up to 50.
+      How old are they now?
+
+      Answer 1
+      Grace is 8 and Amara is 43.
+      Let G and A be the ages of Grace and Amara today.
+        Clue 1                 G − 3 = (G + 2)/2
+        Multiply by 2      (1) 2G − 6 = G + 2
+        Clue 2                 A − 1 = 6(G − 1)
+        Simplify           (2) A − 1 = 6G − 6
+        Solve (1) for G    (3) G = 8
+        Put G = 8 in (2)       A − 1 = 6 × 8 − 6
+        Simplify           (4) A − 1 = 42
+        Solve (4) for A    (5) A = 43
+
+      Answer 2
+      Felix is 13 and Eva is 48.
+      Let F and E be the ages of Felix and Eva today.
+        Clue 1                  E = 3(F + 3)
+        Simplify            (1) E = 3F + 9
+        Clue 2              (2) E = F + 35
+        Put (1) in (2)      (3) 3F + 9 = F + 35
+        Solve (3) for F     (4) 2F = 26, so F = 13
+        Put F = 13 in (1)   (5) E = 3 × 13 + 9, so E = 48
+
+      Answer 3
+      Rosa is 10 and Victor is 9.
+      Let R and V be the ages of Rosa and Victor today.
+        Clue 1                  R − 8 = 2(V − 8)
+        Simplify            (1) R − 8 = 2V − 16
+        Clue 2              (2) V = R − 1
+        Put (2) in (1)          R − 8 = 2(R − 1) − 16
+        Simplify            (3) R − 8 = 2R − 18
+        Solve (3) for R     (4) R = 10
+        Put R = 10 in (2)   (5) V = 10 − 1, so V = 9
+
+      Answer 4
+      Sofia is 11 and Zach is 31.
+      Let S and Z be the ages of Sofia and Zach today.
+        Clue 1                  S − 1 = (Z − 1)/3
+        Multiply by 3       (1) 3S − 3 = Z − 1
+        Clue 2                  (Z + 4) + (S + 4) = 50
+        Simplify            (2) S + Z + 8 = 50
+        Solve (1) for Z     (3) Z = 3S − 2
+        Put (3) in (2)          S + (3S − 2) + 8 = 50
+        Simplify            (4) 4S + 6 = 50
+        Solve (4) for S     (5) 4S = 44, so S = 11
+        Put S = 11 in (3)   (6) Z = 3 × 11 − 2, so Z = 31
+
+      Made with --seed 11 --count 4 --level easy
+
+      """,
+  )
+}
+
+test "a key by substitution in which a letter is on both sides" with scenarios {
+  expect_output(
+    "--seed 11 --count 3 --level medium --format text --part key -m substitution",
+    """
+      How Old Are They Now?
+
+      Answer 1
+      Lucy is 5 and Sofia is 3.
+      Let L and S be the ages of Lucy and Sofia today.
+        Clue 1: “when” is (L − S) years ago       L = 5(S − (L − S))
+        Simplify                              (1) L = 10S − 5L
+        Clue 2                                    S = (S + 9)/4
+        Multiply by 4                         (2) 4S = S + 9
+        Solve (2) for S                       (3) 3S = 9, so S = 3
+        Put S = 3 in (1)                          L = 10 × 3 − 5L
+        Simplify                              (4) L = 30 − 5L
+        Solve (4) for L                       (5) 6L = 30, so L = 5
+
+      Answer 2
+      Sofia is 12 and Carl is 36.
+      Let S and C be the ages of Sofia and Carl today.
+        Clue 1                                    C − 6 = 5(S − 6)
+        Simplify                              (1) C − 6 = 5S − 30
+        Clue 2: “when” is in (50 − C) years       C = (S + (50 − C)) + 10
+        Simplify                              (2) C = S + 60 − C
+        Solve (1) for C                       (3) C = 5S − 24
+        Put (3) in (2)                            5S − 24 = S + 60 − (5S − 24)
+        Simplify                              (4) 5S − 24 = 84 − 4S
+        Solve (4) for S                       (5) 9S = 108, so S = 12
+        Put S = 12 in (3)                     (6) C = 5 × 12 − 24, so C = 36
+
+      Answer 3
+      Paul is 18, Jamal is 45 and Anna is 19.
+      Let P, J and A be the ages of Paul, Jamal and Anna today.
+        Clue 1                                   J − 9 = 4(P − 9)
+        Simplify                             (1) J − 9 = 4P − 36
+        Clue 2: “when” is in (J − P) years       P = (J + (J − P))/4
+        Multiply by 4                        (2) 4P = 2J − P
+        Clue 3                               (3) P + 4 = A + 3
+        Solve (1) for J                      (4) J = 4P − 27
+        Put (4) in (2)                           4P = 2(4P − 27) − P
+        Simplify                             (5) 4P = 7P − 54
+        Solve (5) for P                      (6) 3P = 54, so P = 18
+        Put P = 18 in (3)                        18 + 4 = A + 3
+        Simplify                             (7) 22 = A + 3
+        Solve (7) for A                      (8) A = 19
+        Put P = 18 in (4)                    (9) J = 4 × 18 − 27, so J = 45
+
+      Made with --seed 11 --count 3 --level medium
+
+      """,
+  )
+}
+
+test "a key by substitution with a fraction" with scenarios {
+  expect_output(
+    "--seed 559 --count 1 --level hard --format text --method substitution",
+    """
+      How Old Are They Now?
+      All ages are whole numbers of years. Count “ago” and “in” from today.
+
+      Riddle 1
+      Grace is planting a tree with her brother Carl and her aunt Nadia.
+        1. Seven years ago, Nadia was four times as old as Carl was then.
+        2. Nadia is seven years older than Carl will be when Grace is three times as old as Grace is now.
+        3. Carl is four times as old as Grace was when he was as old as she is now.
+      How old are they now?
+
+      Answer 1
+      Grace is 10, Carl is 16 and Nadia is 43.
+      Let G, C and N be the ages of Grace, Carl and Nadia today.
+        Clue 1                                    N − 7 = 4(C − 7)
+        Simplify                              (1) N − 7 = 4C − 28
+        Clue 2: “when” is in 2G years             N = (C + 2G) + 7
+        Simplify                              (2) N = 2G + C + 7
+        Clue 3: “when” is (C − G) years ago       C = 4(G − (C − G))
+        Simplify                              (3) C = 8G − 4C
+        Solve (1) for N                       (4) N = 4C − 21
+        Put (4) in (2)                        (5) 4C − 21 = 2G + C + 7
+        Solve (3) for G                       (6) 8G = 5C, so G = 5C/8
+        Put (6) in (5)                            4C − 21 = 2 × 5C/8 + C + 7
+        Multiply by 4                         (7) 16C − 84 = 9C + 28
+        Solve (7) for C                       (8) 7C = 112, so C = 16
+        Put C = 16 in (6)                     (9) G = 5 × 16/8, so G = 10
+        Put C = 16 in (4)                    (10) N = 4 × 16 − 21, so N = 43
+
+      Made with --seed 559 --count 1 --level hard
+
+      """,
+  )
+}
+
+test "a key by substitution with a fraction in brackets" with scenarios {
+  expect_output(
+    "--seed 685 --count 1 --level hard --format text --part key --method substitution",
+    """
+      How Old Are They Now?
+
+      Answer 1
+      Fatima is 15, Victor is 74, Diego is 20 and Leo is 45.
+      Let F, V, D and L be the ages of Fatima, Victor, Diego and Leo today.
+        Clue 1                                    (F − 12) + (V − 12) = 65
+        Simplify                              (1) F + V − 24 = 65
+        Clue 2: “when” is in (L − D) years        D = (F + (L − D))/2
+        Multiply by 2                         (2) 2D = F + L − D
+        Clue 3                                (3) L = 3F
+        Clue 4: “when” is in (3D − F) years       L + (3D − F) = 90
+        Simplify                              (4) 3D + L − F = 90
+        Put (3) in (2)                            2D = F + 3F − D
+        Simplify                              (5) 2D = 4F − D
+        Put (3) in (4)                            3D + 3F − F = 90
+        Simplify                              (6) 2F + 3D = 90
+        Solve (1) for F                       (7) F = 89 − V
+        Put (7) in (5)                            2D = 4(89 − V) − D
+        Simplify                              (8) 2D = 356 − 4V − D
+        Put (7) in (6)                            2(89 − V) + 3D = 90
+        Simplify                              (9) 3D + 178 − 2V = 90
+        Solve (8) for V                      (10) 4V = 356 − 3D, so V = (356 − 3D)/4
+        Put (10) in (9)                           3D + 178 − 2((356 − 3D)/4) = 90
+        Multiply by 2                        (11) 9D = 180
+        Solve (11) for D                     (12) D = 20
+        Put D = 20 in (10)                   (13) V = (356 − 3 × 20)/4, so V = 74
+        Put V = 74 in (7)                    (14) F = 89 − 74, so F = 15
+        Put F = 15 in (3)                    (15) L = 3 × 15, so L = 45
+
+      Made with --seed 685 --count 1 --level hard
+
+      """,
+  )
+}
+
+test "a key by substitution with a fraction that's reduced" with scenarios {
+  expect_output(
+    "--seed 948 --count 1 --level hard --format text --part key --method substitution",
+    """
+      How Old Are They Now?
+
+      Answer 1
+      Mateo is 12, Hugo is 68, Adam is 14 and Diego is 40.
+      Let M, H, A and D be the ages of Mateo, Hugo, Adam and Diego today.
+        Clue 1: “when” is in (H − D) years       M + (H − D) = 40
+        Simplify                             (1) M + H − D = 40
+        Clue 2                               (2) H + 2 = 5A
+        Clue 3                                   D − 5 = 5(M − 5)
+        Simplify                             (3) D − 5 = 5M − 25
+        Clue 4: “when” is in 2M years            (H + 2M) + (A + 2M) = 130
+        Simplify                             (4) 4M + H + A = 130
+        Solve (2) for H                      (5) H = 5A − 2
+        Put (5) in (1)                           M + (5A − 2) − D = 40
+        Simplify                             (6) M + 5A − D − 2 = 40
+        Put (5) in (4)                           4M + (5A − 2) + A = 130
+        Simplify                             (7) 4M + 6A − 2 = 130
+        Solve (3) for D                      (8) D = 5M − 20
+        Put (8) in (6)                           M + 5A − (5M − 20) − 2 = 40
+        Simplify                             (9) 5A + 18 − 4M = 40
+        Solve (7) for M                     (10) 4M = 132 − 6A, so M = (66 − 3A)/2
+        Put (10) in (9)                          5A + 18 − 4((66 − 3A)/2) = 40
+        Simplify                            (11) 11A − 114 = 40
+        Solve (11) for A                    (12) 11A = 154, so A = 14
+        Put A = 14 in (10)                  (13) M = (66 − 3 × 14)/2, so M = 12
+        Put M = 12 in (8)                   (14) D = 5 × 12 − 20, so D = 40
+        Put A = 14 in (5)                   (15) H = 5 × 14 − 2, so H = 68
+
+      Made with --seed 948 --count 1 --level hard
+
+      """,
+  )
+}
+
+test "the riddles alone, with a method" with scenarios {
+  expect_output(
+    "--seed 11 --count 3 --format text --part riddles --method substitution",
+    """
+      How Old Are They Now?
+      All ages are whole numbers of years. Count “ago” and “in” from today.
+
+      Riddle 1
+      Grace is at the zoo with her mother Amara.
+        1. Three years ago, Grace was half as old as she will be in two years.
+        2. One year ago, Amara was six times as old as her daughter was then.
+      How old are they now?
+
+      Riddle 2
+      Julia is at the market with her uncle Ravi.
+        1. Julia is a quarter as old as her uncle was six years ago.
+        2. When Julia is as old as Ravi is now, their ages will add up to 95.
+      How old are they now?
+
+      Riddle 3
+      Kenji is doing a jigsaw with his aunt Mei and his father Samuel.
+        1. When Kenji is as old as Mei is now, she will be 60.
+        2. Twelve years ago, Samuel was one year younger than his son will be in twenty years.
+        3. Samuel is five times as old as Mei was when he was 10.
+      How old are they now?
+
+      Made with --seed 11 --count 3
+
+      """,
+  )
+}
+
+test "a key by elimination, asked for by name" with scenarios {
+  expect_output(
+    "--seed 11 --count 2 --level easy --format text --part key --method elimination",
+    """
+      How Old Are They Now?
+
+      Answer 1
+      Grace is 8 and Amara is 43.
+      Let G and A be the ages of Grace and Amara today.
+        Clue 1                 G − 3 = (G + 2)/2
+        Multiply by 2          2G − 6 = G + 2
+        Collect terms      (1) G = 8
+        Clue 2                 A − 1 = 6(G − 1)
+        Simplify               A − 1 = 6G − 6
+        Collect terms      (2) 6G − A = 5
+        Put G = 8 in (2)   (3) 6 × 8 − A = 5, so A = 43
+
+      Answer 2
+      Felix is 13 and Eva is 48.
+      Let F and E be the ages of Felix and Eva today.
+        Clue 1                      E = 3(F + 3)
+        Simplify                    E = 3F + 9
+        Collect terms           (1) E − 3F = 9
+        Clue 2                      E = F + 35
+        Collect terms           (2) E − F = 35
+        Subtract (1) from (2)   (3) 2F = 26
+        Divide (3) by 2         (4) F = 13
+        Put F = 13 in (1)       (5) E − 3 × 13 = 9, so E = 48
+
+      Made with --seed 11 --count 2 --level easy
+
+      """,
+  )
+}
