@@ -12,8 +12,8 @@ import zlib
 from pathlib import Path
 
 
-def sheet(*options):
-    command = [os.environ["PROGRAM"], "--seed", "1", *options]
+def sheet(*options, seed=1):
+    command = [os.environ["PROGRAM"], "--seed", str(seed), *options]
     return subprocess.run(command, check=True, capture_output=True, encoding="utf-8").stdout
 
 
@@ -64,9 +64,8 @@ document.body.textContent = JSON.stringify(pages)
 """
 
 
-def check_widths(folder):
+def check_widths(folder, svg):
     """In real fonts, all text is between the margins, and none runs into its neighbor."""
-    svg = sheet("--count", "600")
     page = f"<meta charset='utf-8'><body style='margin: 0'>{svg}<script>{MEASURE}</script>"
     dom = chromium(folder, "sheet.html", page, "--dump-dom")
     pages = json.loads(html.unescape(re.search(r"<body[^>]*>(\[.*\])", dom)[1]))
@@ -82,4 +81,10 @@ def check_widths(folder):
 
 with tempfile.TemporaryDirectory() as folder:
     check_printing(Path(folder))
-    check_widths(Path(folder))
+    for method in ["elimination", "substitution"]:
+        check_widths(Path(folder), sheet("--count", "600", "--method", method))
+
+    # These have the widest rows among the first 120,000 seeds.
+    for seed in [18540, 57323, 58978, 102589]:
+        options = ["--count", "1", "--level", "hard", "--method", "substitution"]
+        check_widths(Path(folder), sheet(*options, seed=seed))

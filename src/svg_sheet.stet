@@ -64,9 +64,12 @@ fn rows_block(family: Family, rows: [Row]) -> Block {
       )
     }
 
+    // The few equations that are too wide for their column start further left. They come from
+    // putting one equation in another, so their reasons are short.
+    x = min(328.0, drawing.width - drawing.text_width(row.equation, :math))
     block.text(20.0, y, row.reason, :caption)
-    block.text(318.0, y, row.label, :note, :end)
-    block.marked_text(328.0, y, colored(family, row.equation), :math)
+    block.text(x - 10.0, y, row.label, :note, :end)
+    block.marked_text(x, y, colored(family, row.equation), :math)
   }
 
   block.height += 3.0

@@ -1,5 +1,7 @@
 import random
 import ./maker
+import ./paper
+import ./samples
 
 test "each riddle takes a third of a page, and each block of its key fits on one" (
   seed: u64,
@@ -21,4 +23,22 @@ test "the riddles' pages give nothing away" {
     answer = english.answer(riddle.family)
     expect key.contains(answer) and not riddles.contains(answer)
   }
+}
+
+test "a wide row moves left, to stay inside the margin and clear of its reason" {
+  wide = "40 + 12((1032 − 13T − 11E)/12) − 2E = T + 14((1032 − 13T − 11E)/12) − 3E"
+  rows = [
+    Row { reason: "Put (10) in (11)", equation: wide, label: "(12)" },
+    Row { reason: "Solve (12) for T", equation: "T = 14", label: "(13)" },
+  ]
+
+  body = rows_block(samples.family_aged([14, 40, 9, 0]), rows)
+  svg = pages.document("", [Page { title: "Title", subtitle: "Subtitle", aside: "", body }], "")
+  [first, second] = paper.pages_of(svg)[0].body else panic("there should be two rows")
+  [reason, label, equation] = first.cells else panic("{first.text()} isn't a row")
+  expect equation.text == wide and equation.x() + drawing.text_width(wide, :math) < 682.1
+  expect reason.x() + drawing.text_width(reason.text, :caption)
+    < label.x() - drawing.text_width(label.text, :note)
+  expect label.x() < equation.x()
+  expect second.cells.map(cell => cell.x()) == [20.0, 318.0, 328.0]
 }
