@@ -1,3 +1,10 @@
+// This is never reduced, so the same expression always gives the same `bottom`.
+pub data Fraction { top: Int, bottom: Int = 1 }
+
+fn Fraction.plus(self, sign: Int, other: Fraction) -> Fraction {
+  Fraction { top: @top * other.bottom + sign * other.top * @bottom, bottom: @bottom * other.bottom }
+}
+
 // A calculator for what's printed, which takes its letters' values from `values`.
 type Calculator { chars: List<Char>, values: Map<Char, Int>, at: Size = 0 }
 
@@ -7,7 +14,7 @@ fn Calculator.skip(edit self, wanted: Char) -> Bool {
   true
 }
 
-fn Calculator.factor(edit self) -> Int? {
+fn Calculator.factor(edit self) -> Fraction? {
   if @skip('(') {
     inner = @sum()
     return if @skip(')') { inner } else { panic("a bracket isn't closed") }
@@ -15,7 +22,7 @@ fn Calculator.factor(edit self) -> Int? {
 
   if @values.get(try @chars.get(@at)) is some(value) {
     @at += 1
-    return value
+    return Fraction { top: value }
   }
 
   var number: Int? = none
@@ -24,33 +31,39 @@ fn Calculator.factor(edit self) -> Int? {
     @at += 1
   }
 
-  number
+  Fraction { top: try number }
 }
 
-fn Calculator.term(edit self) -> Int {
+fn Calculator.term(edit self) -> Fraction {
   var result = @factor() else panic("a term is missing")
   loop {
+    divides = @skip('/')
     _ = @skip('×')
-    result *= @factor() else return result
+    next = @factor() else return result
+    (top, bottom) = if divides { (next.bottom, next.top) } else { (next.top, next.bottom) }
+    result = Fraction { top: result.top * top, bottom: result.bottom * bottom }
   }
 }
 
-fn Calculator.sum(edit self) -> Int {
+fn Calculator.sum(edit self) -> Fraction {
   var total = @term()
   loop {
-    if @skip('+') { total += @term() } else if @skip('−') { total -= @term() } else { return total }
+    sign = if @skip('+') { 1 } else if @skip('−') { -1 } else { return total }
+    total = total.plus(sign, @term())
   }
 }
 
-// Returns the left side minus the right, with a fraction multiplied out.
+pub fn fraction_of(expression: Str, values: Map<Char, Int>) -> Fraction {
+  var calculator = Calculator { chars: expression.replace(" ", "").char_list(), values }
+  result = calculator.sum()
+  if calculator.at != calculator.chars.size { panic("can't read {expression}") }
+  result
+}
+
+// Returns the left side minus the right, with any fractions multiplied out.
 pub fn error_of(equation: Str, values: Map<Char, Int>) -> Int {
-  var calculator = Calculator { chars: equation.replace(" ", "").char_list(), values }
-  left = calculator.sum()
-  if not calculator.skip('=') { panic("no equals sign in {equation}") }
-  right = calculator.sum()
-  parts = if calculator.skip('/') { calculator.term() } else { 1 }
-  if calculator.at != calculator.chars.size { panic("can't read {equation}") }
-  parts * left - right
+  (left, some(right)) = equation.cut('=') else panic("no equals sign in {equation}")
+  fraction_of(left, values).plus(-1, fraction_of(right, values)).top
 }
 
 pub fn value_of(expression: Str, values: Map<Char, Int>) -> Int {
@@ -61,4 +74,5 @@ test "the calculator follows brackets, products and fractions" {
   values = Map.of_pairs([(Char('M'), 40), (Char('T'), 14)])
   expect value_of("2(T − (M − 3 × 12)) + 2M", values) == 100
   expect error_of("T + 6 = M/2", values) == 0 and error_of("T + 7 = M/2", values) == 2
+  expect fraction_of("1 + 2 × 5M/8 − 3((M − T)/4)", values) == Fraction { top: 1008, bottom: 32 }
 }

@@ -1,12 +1,14 @@
 // Checks what's printed, in both formats, going only by what a student or a tutor would see.
+import ./algebra { Method }
 import ./maker { Level }
 import ./paper { Line }
 import ./plain_text
+import ./reworker
 import ./ruler
 import ./student { Question }
 import ./svg_sheet
 import ./tutor { Key, Row }
-import ./worksheets { Part, Recipe }
+import ./worksheets { Part, Recipe, Worksheet }
 
 type Count = Int where 1 <= it <= 4
 
@@ -77,9 +79,10 @@ fn algebra_start(lines: [Line]) -> Size {
   lines.find_where(line => line.text().starts_with("Equations. ")) else panic("no algebra")
 }
 
-fn svg_key(number: Int, lines: [Line]) -> Key {
+fn svg_key(number: Int, lines: [Line], heading: Str) -> Key {
   start = algebra_start(lines)
-  rows = lines[start + 1..].filter(line => line.text() != "Solution.").map(line => {
+  expect lines.count(line => line.text() == heading) == 1
+  rows = lines[start + 1..].filter(line => line.text() != heading).map(line => {
     [reason, label, equation] = line.cells else panic("{line.text()} isn't a row")
     Row { reason: reason.text, label: label.text, equation: equation.text }
   })
@@ -141,12 +144,65 @@ test "each printed key has the student's answer, and every step that leads to it
 ) {
   sheet = worksheets.make(Recipe { seed, count, level })
   lines = svg_key_lines(svg_sheet.render(sheet, :key))
-  keys = List.filled_by(lines.size, at => svg_key(at + 1, lines[at]))
+  keys = List.filled_by(lines.size, at => svg_key(at + 1, lines[at], "Solution."))
   expect text_keys(plain_text.render(sheet, :key)) == keys
   expect keys.size == count
   for at, question in svg_questions(svg_sheet.render(sheet, :riddles)) {
     tutor.check(question, keys[at])
   }
+}
+
+// Returns the keys by substitution, once they've been compared with the ones worked by hand.
+fn checked_substitution_keys(sheet: Worksheet) -> List<Key> {
+  questions = text_questions(plain_text.render(sheet, :riddles))
+  by_elimination = text_keys(plain_text.render(sheet, :key, :elimination))
+  keys = text_keys(plain_text.render(sheet, :key, :substitution))
+  expect keys.size == sheet.recipe.count
+  for at, key in keys {
+    expect key == reworker.rework(questions[at], by_elimination[at])
+  }
+
+  keys
+}
+
+test "each printed key by substitution is the one that a tutor would work by hand" (
+  seed: u64,
+  count: Count,
+  level: Level?,
+) {
+  sheet = worksheets.make(Recipe { seed, count, level })
+  lines = svg_key_lines(svg_sheet.render(sheet, :key, :substitution))
+  expect List.filled_by(lines.size, at => svg_key(at + 1, lines[at], "Solution by substitution."))
+    == checked_substitution_keys(sheet)
+}
+
+// Fractions, ties and letters that cancel are rare, so it takes many riddles to meet them.
+test "a long sheet of hard riddles has the right keys by substitution" {
+  set_time_limit(120s)
+  _ = checked_substitution_keys(worksheets.make(Recipe { seed: 2, count: 1000, level: :hard }))
+}
+
+// Returns the answer and the bars of each key, apart from how far down the page they are.
+fn answers_and_bars(svg: Str) -> List<List<(Text, Map<Text, Text>)>> {
+  svg_key_lines(svg).flat_map(lines => {
+    lines[..algebra_start(lines)].map(line => {
+      (line.cells + line.shapes).map(mark => (mark.text, mark.attributes))
+    })
+  })
+}
+
+test "the riddles, answers and bars are the same by either method" (
+  seed: u64,
+  count: Count,
+  level: Level?,
+) {
+  sheet = worksheets.make(Recipe { seed, count, level })
+  expect plain_text.render(sheet, :riddles, :substitution)
+    == plain_text.render(sheet, :riddles, :elimination)
+  expect svg_sheet.render(sheet, :riddles, :substitution)
+    == svg_sheet.render(sheet, :riddles, :elimination)
+  expect answers_and_bars(svg_sheet.render(sheet, :key, :substitution))
+    == answers_and_bars(svg_sheet.render(sheet, :key, :elimination))
 }
 
 test "the bars under each sentence show what it says" (seed: u64, count: Count, level: Level?) {
@@ -161,10 +217,12 @@ test "a whole sheet is the riddles' pages and then the key's, each with its foot
   seed: u64,
   count: Count,
   level: Level?,
+  method: Method,
 ) {
   sheet = worksheets.make(Recipe { seed, count, level })
-  whole = paper.pages_of(svg_sheet.render(sheet, :both))
-  apart = [Part.riddles, Part.key].flat_map(part => paper.pages_of(svg_sheet.render(sheet, part)))
+  whole = paper.pages_of(svg_sheet.render(sheet, :both, method))
+  apart =
+    [Part.riddles, Part.key].flat_map(part => paper.pages_of(svg_sheet.render(sheet, part, method)))
   expect whole.size == apart.size
 
   level_option = level.map(chosen => " --level {chosen.name}") else ""
@@ -175,8 +233,8 @@ test "a whole sheet is the riddles' pages and then the key's, each with its foot
   }
 
   // In text, the title and the last line aren't repeated.
-  riddles = plain_text.render(sheet, :riddles).lines().map(line => "{line}")
-  key = plain_text.render(sheet, :key).lines().map(line => "{line}")
-  expect plain_text.render(sheet, :both)
+  riddles = plain_text.render(sheet, :riddles, method).lines().map(line => "{line}")
+  key = plain_text.render(sheet, :key, method).lines().map(line => "{line}")
+  expect plain_text.render(sheet, :both, method)
     == (riddles[..riddles.size - 2] + key[1..]).join("\n") + "\n"
 }

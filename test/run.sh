@@ -12,3 +12,8 @@ set -eu
 "$PROGRAM" --seed 1 --count 10000 --out long.svg
 [ "$(grep -c '>Riddle [0-9]*: ' long.svg)" = 10000 ]
 [ "$(tail -n 1 long.svg)" = '</svg>' ]
+
+# Each of many hard riddles has a key by substitution, which never adds or subtracts equations.
+"$PROGRAM" --seed 1 --count 30000 --level hard --format text --method substitution --out hard.txt
+[ "$(grep -c '^Answer ' hard.txt)" = 30000 ]
+[ "$(grep -cE '^  (Add|Subtract) ' hard.txt)" = 0 ]
