@@ -40,6 +40,8 @@ pub fn Linear.plus(self, other: Linear, factor: Int = 1) -> Linear {
     value(result, ages) == value(self, ages) + factor * value(other, ages)
   }
 
+  claim is_mix(result, 1, self, factor, other)
+
   var sum = self
   for person in 0..max_people { sum.terms[person] += factor * other.terms[person] }
   sum.constant += factor * other.constant
@@ -72,6 +74,8 @@ pub fn Linear.divided(self, divisor: Int) -> Linear {
 
 // Returns the people whose ages it depends on.
 pub fn Linear.unknowns(self) -> List<Person> {
+  claim every person in 0..max_people { result.has(person) == (@terms[person] != 0) }
+
   var people = List<Person>()
   for person in 0..max_people {
     if @terms[person] != 0 { people.push(person) }
@@ -103,6 +107,12 @@ pub fn age_in(mention: Mention) -> Linear {
 
 // Returns the two sides of the statement's equation, with any fraction multiplied out.
 pub fn sides(statement: Statement) -> (Linear, Linear) {
+  claim every person in 0..max_people {
+    if statements.names_only(statement, person) {
+      result.0.terms[person] == 0 and result.1.terms[person] == 0
+    }
+  }
+
   claim every ages: Ages {
     is_true(statement, ages) == (value(result.0, ages) == value(result.1, ages))
   }

@@ -28,7 +28,7 @@ test "a fraction is only taken if there's no other way, and is cleared by the le
     step(:given, side(0, 1, 0), side(8, -4, 0)),
     step(:given, side(2, 3, 0), number(68)),
   ]
-  var working = Working { ages: [10, 16, 0, 0], steps: givens }
+  var working = Working { ages: [10, 16, 0, 0], size: 2, steps: givens }
   working.work_out([0, 1], [tom, maya])
 
   solved = Choice { line: 2, person: tom }
