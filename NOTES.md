@@ -1,7 +1,7 @@
 # Notes
 
 ## Open questions about the spec
-- **In a key by substitution, does `4M = 48` "only repeat" `48 = 4M`?** We say no, since `M = 12` doesn't count as a repeat of `12 = M` either. So that row is `4M = 48, so M = 12`. The same terms in another order on the same sides do count as a repeat.
+- **In a key by substitution, does `4M = 48` "only repeat" `48 = 4M`?** We say no, since `M = 12` doesn't count as a repeat of `12 = M` either. So that row is `4M = 48, so M = 12`, as in about one key in 250. The same terms in another order on the same sides do count as a repeat.
 
 ## Rules that must always hold
 1. A riddle has exactly one answer, and it's the one in the key.
@@ -37,3 +37,5 @@ Each clue has the same rows as by elimination, without "Collect terms". Its last
 3. **Put** the result in each open equation that shows the letter, lowest number first, by copying it as printed with the letter replaced. What goes in is bracketed if it has a + or −, unless it's a whole side. "Simplify" then gathers each side separately, or "Multiply by 4" does so with the least number that clears the fractions. That row is left out if it only repeats the one above, perhaps in another order. The last row is numbered, and is open in place of the old equation.
 
 Then each solved equation that still has letters on the right gets one row that puts in their ages, last solved first. A row's number stands for what follows its "so". In the SVG, the heading is "Solution by substitution."
+
+An equation that may be too wide for its column in the SVG starts further left, along with its number.

@@ -16,6 +16,7 @@ Build it with `stet release -o out/ages`. Then:
     out/ages --seed 7 --count 9 --part riddles -o class.svg   # for the students
     out/ages --seed 7 --count 9 --part key -o key.svg         # for you
     out/ages --seed 4 --count 1 --level medium --format text  # the riddle above
+    out/ages --seed 7 --count 9 --part key -m substitution    # the same key, by substitution
 
 The SVG is a stack of A4 pages, so open it in a browser to print it. The foot of each page has the
 options that make its riddles again. Without `--level`, a sheet gets harder as it goes.
@@ -25,6 +26,11 @@ options that make its riddles again. Without `--level`, a sheet gets harder as i
 | `easy` | 2 | "six years ago", "in four years" |
 | `medium` | 2 or 3 | past, present and future, with one set by someone's age: "when Tom was born" |
 | `hard` | 3 or 4 | the same with two such clues, at least one like "when Tom was as old as Eva is now" |
+
+The key solves by elimination, unless you give `--method substitution`. Then it never adds or
+subtracts equations: from E = 3F + 9 and E = F + 35, it writes 3F + 9 = F + 35. NOTES.md says how it
+chooses each step. The method doesn't change the riddles or the footer, so either key matches a
+sheet that's already been handed out.
 
 It exits with 2 for a bad option, and with 1 if it can't save the sheet.
 
@@ -37,16 +43,26 @@ rule or a limit. It's proved that in any riddle that passes (src/riddles.stet):
 - Nobody is mentioned at a time before their birth, and every tense agrees with the answer.
 - No clue follows from the others. Without it, a second set of positive whole ages fits the rest,
   with the parents and grandparents still older than the children.
-- The key's first numbered equations mean just what the clues do. Each later one follows from them,
-  and is the multiple, quotient, sum or difference that its reason says, or else puts in only ages
-  that earlier steps found. Every age is reached.
+- In the key by elimination, the first numbered equations mean just what the clues do. Each later
+  one follows from them, and is the multiple, quotient, sum or difference that its reason says, or
+  else puts in only ages that earlier steps found. Every age is reached.
+
+It's proved that in any key by substitution that's made (src/substitution.stet):
+- The first numbered equations mean just what the clues do, and each later one follows from them.
+- Each later one does what its reason says. It solves one equation for a letter, or puts a solved
+  equation in each side of another, or puts in only ages that earlier steps found.
+- Every age in the answer is reached.
+
+That making one never gets stuck is checked on every call, and tested on 30,000 hard riddles. The
+order of its steps, lowest terms and the least multiplier are only tested.
 
 It's also proved that the search only returns riddles with (src/promises.stet):
 - The people and the number and kinds of "when" clues in the table above. An easy riddle has at
   least two tenses, and the others have all three.
 - Tidy clues as NOTES.md defines them, at least one ratio, and no two clues of one shape.
 - Nobody mentioned above 95, and nobody's age compared or added up at 0.
-- At most 18 numbered equations, in which no coefficient is above 12 and no total above 300.
+- A key by elimination of at most 18 numbered equations, in which no coefficient is above 12 and no
+  total above 300.
 - A child of 4 to 18, no two people of one age or initial, no two relatives of one kind, and parents
   at least 20 years older than their children.
 
@@ -59,7 +75,10 @@ run from the right births to the right times, and the longer one to be cut as th
 meaning that src/statements.stet gives them. What's printed is only tested, on generated sheets, by
 models that see just the finished SVG or text (src/printed.tests):
 - A student solves the English, and checks its births, its tenses and that each clue is needed.
-- A tutor checks the key's answer, each row of algebra, its reason, and the caption about "when".
+- A tutor checks the key by elimination: its answer, each row of algebra, its reason, and the
+  caption about "when".
+- Another tutor reworks that key by substitution, and has to get the same rows as the program. The
+  riddles, answers, bars and footer have to be the same by either method.
 - A ruler measures the bars under each sentence against the axis, with their labels, their sums and
   the thin bar that sets a time. A script also measures the bars on a long sheet.
 
