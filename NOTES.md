@@ -1,18 +1,21 @@
 # Notes
 
 ## Open questions about the spec
-- **In a key by substitution, does `4M = 48` "only repeat" `48 = 4M`?** We say no, since `M = 12` doesn't count as a repeat of `12 = M` either. So that row is `4M = 48, so M = 12`, as in about one key in 250. The same terms in another order on the same sides do count as a repeat.
+- **What should `--ago` ask when someone wasn't born yet?** Asking about everyone would break rule 3, and choosing another family would break rule 11. So the follow-up leaves that person out, as in "How old was Tara five years ago?", and a riddle in which nobody was born yet has none. With `--ago 5`, about 13 riddles in 100 leave someone out, and 1 in 200 has no follow-up. With `--ago 10`, that's 48 and 7 in 100. A sharp student may take a missing name as a hint that the person is young.
+- **Is someone who is exactly N today asked about?** We say yes, since that isn't before their birth, so the key says "Tom was 0". We take rule 2 to be about today's ages. It's about 1 riddle in 10, from `--ago 4` up.
 
 ## Rules that must always hold
 1. A riddle has exactly one answer, and it's the one in the key.
 2. Every age in the answer is a positive whole number.
-3. Nobody is mentioned at a time before their birth.
+3. Nobody is mentioned at a time before their birth, in a clue or in a follow-up.
 4. "Was" is only said of the past, and "will be" of the future.
 5. No statement follows from the others.
 6. The English, the equation and the bars for a statement all say the same thing.
 7. Every step in the key follows from the riddle's equations, and is what its reason says, by either method.
 8. Every riddle has a key by substitution, which reaches every age without adding or subtracting equations.
 9. The riddles, answers, bars and footer are the same by either method.
+10. The key answers just the follow-up that the sheet asks, and each age in that answer is today's age less N.
+11. The families, clues, today's ages, bars and working are the same with or without `--ago`.
 
 ## Other rules
 - A family is a child of 4 to 18 and up to three relatives: parents, siblings, grandparents, an aunt or an uncle. No two share an age, an initial or a word such as "sister". Parents are at least 20 years older than their children.
@@ -26,6 +29,8 @@
 - A key by elimination has at most 18 numbered equations, with no coefficient above 12 and no total above 300. A key by substitution has no such limits.
 - A key needn't take the shortest way, and may come back to an equation that it already has.
 - A sentence has at most one "when". "She" or "he" is only used if it fits just one person named so far, and "her son" if there is just one.
+- `--ago N` takes a whole number from 1 to 10. Its follow-up names everyone who is at least N today, in the order and style of today's answer. It isn't a clue, so it has no blanks, bars or equations, and doesn't count in deciding whether a clue is needed.
+- The follow-up has a line of its own after "How old are they now?", and its answer has one after today's ages. Neither is indented, and in the SVG both are in that question's type. The footer ends with `--ago N`, even if no riddle has a follow-up.
 - The key starts on a new page. The text format has no bars.
 - The count has no upper limit, but the whole sheet is held in memory, at about 45 KB for each riddle in an SVG.
 - `--out` replaces a file that's already there.
@@ -33,7 +38,7 @@
 ## A key by substitution
 Each clue has the same rows as by elimination, without "Collect terms". Its last row is numbered, and starts out *open*. These steps repeat until no equation is open:
 1. **Choose** an open equation, which is then no longer open, and a letter that doesn't cancel out of it. Prefer, in this order: no fraction in solving for it; the fewest letters that don't cancel; a letter that's alone on the left and absent from the right; the lowest equation number; the first letter in the "Let" line.
-2. **Solve** for the letter, unless it's already alone in that way. A coefficient other than 1 is shown first, positive, as in `2F = 26, so F = 13`, unless that half only repeats the equation. A fraction is in lowest terms, over one denominator.
+2. **Solve** for the letter, unless it's already alone in that way. A coefficient other than 1 is shown first, positive, as in `2F = 26, so F = 13`, unless that half only repeats the equation. The same terms in another order on the same sides are a repeat, but `4M = 48` isn't a repeat of `48 = 4M`. A fraction is in lowest terms, over one denominator.
 3. **Put** the result in each open equation that shows the letter, lowest number first, by copying it as printed with the letter replaced. What goes in is bracketed if it has a + or −, unless it's a whole side. "Simplify" then gathers each side separately, or "Multiply by 4" does so with the least number that clears the fractions. That row is left out if it only repeats the one above, perhaps in another order. The last row is numbered, and is open in place of the old equation.
 
 Then each solved equation that still has letters on the right gets one row that puts in their ages, last solved first. A row's number stands for what follows its "so". In the SVG, the heading is "Solution by substitution."
