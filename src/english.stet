@@ -1,5 +1,6 @@
 // Puts families and statements into words. Tenses come from the statement, and never from the ages.
 import ./families { Family, Gender, Role }
+import ./follow_ups { FollowUp }
 import ./statements { Mention, Person, Relation, Statement, Tense, Time }
 
 const number_words: List<Text> = [
@@ -186,4 +187,15 @@ pub fn answer(family: Family) -> Text {
     person => "{family.members[person].name} is {family.ages[person]}",
   )
   "{listed(ages)}."
+}
+
+pub fn follow_up_question(family: Family, follow_up: FollowUp) -> Text {
+  names = follow_up.ages.map(past => family.members[past.person].name)
+  verb = if names.size == 1 { "was" } else { "were" }
+  "How old {verb} {listed(names)} {years(follow_up.years)} ago?"
+}
+
+pub fn follow_up_answer(family: Family, follow_up: FollowUp) -> Text {
+  ages: List<Text> = follow_up.ages.map(past => "{family.members[past.person].name} was {past.age}")
+  "{capitalized(years(follow_up.years))} ago, {listed(ages)}."
 }

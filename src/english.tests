@@ -50,3 +50,20 @@ test "the introduction and the answer" {
   expect introduction(family) == "Tom is at the zoo with his mother Maya and his sister Eva."
   expect answer(family) == "Tom is 14, Maya is 40 and Eva is 9."
 }
+
+test "a follow-up and its answer" {
+  family = family_aged([6, 40, 9, 0])
+  (years_ago, asked, answered) = each(
+    (
+      1,
+      "How old were Tom, Maya and Eva one year ago?",
+      "One year ago, Tom was 5, Maya was 39 and Eva was 8.",
+    ),
+    (9, "How old were Maya and Eva nine years ago?", "Nine years ago, Maya was 31 and Eva was 0."),
+    (10, "How old was Maya ten years ago?", "Ten years ago, Maya was 30."),
+  )
+
+  follow_up = FollowUp.of(family, years_ago) else panic("no follow-up")
+  expect follow_up_question(family, follow_up) == asked
+  expect follow_up_answer(family, follow_up) == answered
+}
