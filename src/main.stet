@@ -1,6 +1,7 @@
 import cli
 import io
 import ./algebra { Method }
+import ./follow_ups { YearsAgo }
 import ./maker { Level }
 import ./plain_text
 import ./svg_sheet
@@ -13,6 +14,7 @@ data Options {
   count: Count = 6,               // how many riddles to make
   level: Level?,                  // how hard they are; without this, they get harder as they go
   seed: u64?,                     // the same seed makes the same riddles; without this, they're new
+  ago: YearsAgo?,                 // also ask how old they were N years ago, from 1 to 10
   part: Part = :both,             // what to include
   method: Method = :elimination,  // how the key solves the equations
   format: Format = :svg,          // only the SVG has the bars
@@ -23,6 +25,7 @@ Options is cli.Cli {
   count as "-n --count",
   level as "-l --level",
   seed as "-s --seed",
+  ago as "--ago N",
   part as "--part",
   method as "-m --method",
   format as "-f --format",
@@ -35,7 +38,8 @@ const fresh_seeds = 1_000_000_000
 fn main() -> u8 {
   options = cli.read<Options>("ages") catch e { return cli.report(e) }
   seed = options.seed else u64(Random.below(fresh_seeds))
-  sheet = worksheets.make(Recipe { seed, count: options.count, level: options.level })
+  recipe = Recipe { seed, count: options.count, level: options.level, ago: options.ago }
+  sheet = worksheets.make(recipe)
   output = match options.format {
     :svg => svg_sheet.render(sheet, options.part, options.method)
     :text => plain_text.render(sheet, options.part, options.method)

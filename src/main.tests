@@ -18,7 +18,8 @@ test "the riddles and the key can be made apart" with scenarios {
 
 test "a sheet says how to make it again" with scenarios {
   with_tool(() => {
-    first = run_command(each("-f text -n 2", "-f text -n 1 --level hard")).stdout
+    first =
+      run_command(each("-f text -n 2", "-f text -n 1 --level hard", "-f text -n 2 --ago 4")).stdout
     (_, some(options)) = first.cut_text("Made with ") else panic("no options")
     expect run_command("-f text {options.trim()}").stdout == first
     expect run_command("-s 1").stdout != run_command("-s 2").stdout
@@ -57,8 +58,10 @@ test "a bad option exits with 2, and a failed save with 1" with scenarios {
 test "it prints the sheet that its options ask for" with scenarios {
   with_tool(() => {
     (part, level, method) = (each(Part.all), each(Level.all), each(Method.all))
-    sheet = worksheets.make(Recipe { seed: 9, count: 2, level })
-    options = "--seed 9 --count 2 --level {level.name} --part {part.name} -m {method.name}"
+    ago: YearsAgo? = each(none, 7)
+    sheet = worksheets.make(Recipe { seed: 9, count: 2, level, ago })
+    var options = "--seed 9 --count 2 --level {level.name} --part {part.name} -m {method.name}"
+    if ago is some(years) { options.add(" --ago {years}") }
     expect run_command(options) == CommandResult { stdout: svg_sheet.render(sheet, part, method) }
     expect run_command("{options} --format text")
       == CommandResult { stdout: plain_text.render(sheet, part, method) }
@@ -93,6 +96,14 @@ test "an unknown method is refused, and the message names the known ones" with s
   with_tool(() => {
     stderr = "ages: --method has to be one of elimination, substitution (see --help)\n"
     expect run_command("--method graphing") == CommandResult { exit_code: 2, stderr }
+  })
+}
+
+test "--ago has to be a whole number from 1 to 10" with scenarios {
+  with_tool(() => {
+    result =
+      run_command(each("--ago 0", "--ago 11", "--ago five", "--ago -1", "--ago 2.5", "--ago"))
+    expect result.exit_code == 2 and result.stdout == "" and result.stderr.contains("--ago")
   })
 }
 

@@ -1,19 +1,30 @@
 // Writes a worksheet as text, for a terminal or to paste elsewhere.
 import ./algebra { Method }
 import ./english
+import ./follow_ups { FollowUp, YearsAgo }
 import ./riddles { Riddle }
 import ./worksheets { Part, Worksheet }
 
-fn riddle_lines(riddle: Riddle) -> List<Text> {
+fn riddle_lines(riddle: Riddle, ago: YearsAgo?) -> List<Text> {
   var lines: List<Text> = [english.introduction(riddle.family)]
   for at, clue in riddle.clues {
     lines.push("  {at + 1}. {english.sentence(riddle.family, clue)}")
   }
 
-  lines + [english.question]
+  lines.push(english.question)
+  if FollowUp.of(riddle.family, ago) is some(follow_up) {
+    lines.push(english.follow_up_question(riddle.family, follow_up))
+  }
+
+  lines
 }
 
-fn key_lines(riddle: Riddle, method: Method) -> List<Text> {
+fn key_lines(riddle: Riddle, ago: YearsAgo?, method: Method) -> List<Text> {
+  var answers: List<Text> = [english.answer(riddle.family)]
+  if FollowUp.of(riddle.family, ago) is some(follow_up) {
+    answers.push(english.follow_up_answer(riddle.family, follow_up))
+  }
+
   var rows = List<algebra.Row>()
   for line in 0..riddle.clues.size { rows.append(algebra.clue_rows(riddle, line, method)) }
   rows.append(algebra.solution_rows(riddle, method))
@@ -21,21 +32,22 @@ fn key_lines(riddle: Riddle, method: Method) -> List<Text> {
   width = rows.map(row => row.reason.char_count()).max() else 0
   working =
     rows.map(row => "  {row.reason.pad_end(width)}  {row.label.pad_start(4)} {row.equation}")
-  [english.answer(riddle.family), algebra.definitions(riddle.family)] + working
+  answers + [algebra.definitions(riddle.family)] + working
 }
 
 pub fn render(sheet: Worksheet, part: Part, method: Method = :elimination) -> Text {
+  ago = sheet.recipe.ago
   var text = "{worksheets.title}\n"
   if part.has_riddles {
     text.add("{worksheets.instructions}\n")
     for at, riddle in sheet.riddles {
-      text.add("\nRiddle {at + 1}\n{riddle_lines(riddle).join("\n")}\n")
+      text.add("\nRiddle {at + 1}\n{riddle_lines(riddle, ago).join("\n")}\n")
     }
   }
 
   if part.has_key {
     for at, riddle in sheet.riddles {
-      text.add("\nAnswer {at + 1}\n{key_lines(riddle, method).join("\n")}\n")
+      text.add("\nAnswer {at + 1}\n{key_lines(riddle, ago, method).join("\n")}\n")
     }
   }
 

@@ -4,6 +4,7 @@ import ./algebra { Method, Row }
 import ./drawing { Block, px }
 import ./english
 import ./families { Family }
+import ./follow_ups { FollowUp, YearsAgo }
 import ./pages { Page }
 import ./riddles { Riddle }
 import ./timeline
@@ -12,7 +13,7 @@ import ./worksheets { Part, Worksheet }
 const riddles_per_page = 3.0
 
 // Has a blank for each age, and room below for the student's working.
-fn riddle_block(number: Int, riddle: Riddle) -> Block {
+fn riddle_block(number: Int, riddle: Riddle, ago: YearsAgo?) -> Block {
   var block = Block { height: 6.0 }
   block.paragraph("Riddle {number}", :heading)
   block.paragraph(english.introduction(riddle.family), :body)
@@ -23,6 +24,10 @@ fn riddle_block(number: Int, riddle: Riddle) -> Block {
 
   block.height += 4.0
   block.paragraph(english.question, :body)
+  if FollowUp.of(riddle.family, ago) is some(follow_up) {
+    block.paragraph(english.follow_up_question(riddle.family, follow_up), :body)
+  }
+
   block.height = max(block.height + 60.0, pages.body_height / riddles_per_page)
 
   y = block.height - 20.0
@@ -87,10 +92,14 @@ table solution_heading(method: Method) -> Str {
   :substitution => "Solution by substitution."
 }
 
-fn key_blocks(number: Int, riddle: Riddle, method: Method) -> List<Block> {
+fn key_blocks(number: Int, riddle: Riddle, ago: YearsAgo?, method: Method) -> List<Block> {
   family = riddle.family
   var answer = Block { height: 4.0 }
   answer.paragraph("Riddle {number}: {english.answer(family)}", :heading)
+  if FollowUp.of(family, ago) is some(follow_up) {
+    answer.paragraph(english.follow_up_answer(family, follow_up), :body)
+  }
+
   answer.append(timeline.draw(riddle))
 
   var equations = subheading("Equations.", algebra.definitions(family))
@@ -108,6 +117,7 @@ fn key_blocks(number: Int, riddle: Riddle, method: Method) -> List<Block> {
 pub fn render(sheet: Worksheet, part: Part, method: Method = :elimination) -> Text {
   var all = List<Page>()
   count = sheet.riddles.size
+  ago = sheet.recipe.ago
   if part.has_riddles {
     blank = Page {
       title: worksheets.title,
@@ -116,15 +126,14 @@ pub fn render(sheet: Worksheet, part: Part, method: Method = :elimination) -> Te
     }
 
     groups: List<List<Block>> =
-      List.filled_by(count, at => [riddle_block(at + 1, sheet.riddles[at])])
+      List.filled_by(count, at => [riddle_block(at + 1, sheet.riddles[at], ago)])
     all.append(pages.flow(blank, groups))
   }
 
   if part.has_key {
     blank = Page { title: worksheets.title, subtitle: timeline.legend, aside: "Answer key" }
-    all.append(
-      pages.flow(blank, List.filled_by(count, at => key_blocks(at + 1, sheet.riddles[at], method)))
-    )
+    groups = List.filled_by(count, at => key_blocks(at + 1, sheet.riddles[at], ago, method))
+    all.append(pages.flow(blank, groups))
   }
 
   pages.document(worksheets.title, all, "Made with {sheet.recipe.options()}")

@@ -6,12 +6,13 @@ import ./samples
 test "each riddle takes a third of a page, and each block of its key fits on one" (
   seed: u64,
   level: maker.Level,
+  ago: YearsAgo?,
   method: Method,
 ) {
   var rng = random.new(seed)
   riddle = maker.make(edit rng, level)
-  expect riddle_block(1, riddle).height == 320.0
-  expect key_blocks(1, riddle, method).all(block => block.height <= pages.body_height)
+  expect riddle_block(1, riddle, ago).height == 320.0
+  expect key_blocks(1, riddle, ago, method).all(block => block.height <= pages.body_height)
 }
 
 test "the riddles' pages give nothing away" {

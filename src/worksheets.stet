@@ -1,5 +1,6 @@
 // A set of riddles, which the same seed, count and level always make again.
 import random
+import ./follow_ups { YearsAgo }
 import ./maker { Level }
 import ./promises { are_of_level, clock_of }
 import ./riddles { Riddle }
@@ -15,8 +16,8 @@ pub table Part | has_riddles: Bool | has_key: Bool {
   key          | false             | true
 }
 
-// With no level, the riddles get harder as the sheet goes on.
-pub data Recipe { seed: u64, count: Count, level: Level? }
+// With no level, the riddles get harder as the sheet goes on. `ago` only adds their follow-ups.
+pub data Recipe { seed: u64, count: Count, level: Level?, ago: YearsAgo? = none }
 
 pub data Worksheet { recipe: Recipe, riddles: List<Riddle> }
 
@@ -34,7 +35,8 @@ pub fn Recipe.level_of(self, index: Int) -> Level {
 // Returns the options that make these riddles again, so that a key can be matched to its sheet.
 pub fn Recipe.options(self) -> Text {
   level = if @level is some(chosen) { " --level {chosen.name}" } else { "" }
-  "--seed {@seed} --count {@count}{level}"
+  ago = if @ago is some(years) { " --ago {years}" } else { "" }
+  "--seed {@seed} --count {@count}{level}{ago}"
 }
 
 pub fn make(recipe: Recipe) -> Worksheet {
