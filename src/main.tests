@@ -429,3 +429,295 @@ test "a key by elimination, asked for by name" with scenarios {
       """,
   )
 }
+
+test "easy riddles with a follow-up" with scenarios {
+  expect_output(
+    "--seed 1 --count 2 --level easy --format text --ago 5",
+    """
+      How Old Are They Now?
+      All ages are whole numbers of years. Count “ago” and “in” from today.
+
+      Riddle 1
+      Maya is at a wedding with her aunt Yasmin.
+        1. Maya is half as old as she will be in six years.
+        2. Twenty years ago, Yasmin was seven years older than her niece will be in three years.
+      How old are they now?
+      How old were Maya and Yasmin five years ago?
+
+      Riddle 2
+      Priya is planting a tree with her father George.
+        1. In four years, George will be three times as old as his daughter will be then.
+        2. Nine years ago, Priya was a third as old as she will be in one year.
+      How old are they now?
+      How old were Priya and George five years ago?
+
+      Answer 1
+      Maya is 6 and Yasmin is 36.
+      Five years ago, Maya was 1 and Yasmin was 31.
+      Let M and Y be the ages of Maya and Yasmin today.
+        Clue 1                 M = (M + 6)/2
+        Multiply by 2          2M = M + 6
+        Collect terms      (1) M = 6
+        Clue 2                 Y − 20 = (M + 3) + 7
+        Simplify               Y − 20 = M + 10
+        Collect terms      (2) Y − M = 30
+        Put M = 6 in (2)   (3) Y − 6 = 30, so Y = 36
+
+      Answer 2
+      Priya is 14 and George is 50.
+      Five years ago, Priya was 9 and George was 45.
+      Let P and G be the ages of Priya and George today.
+        Clue 1                  G + 4 = 3(P + 4)
+        Simplify                G + 4 = 3P + 12
+        Collect terms       (1) G − 3P = 8
+        Clue 2                  P − 9 = (P + 1)/3
+        Multiply by 3           3P − 27 = P + 1
+        Collect terms       (2) 2P = 28
+        Divide (2) by 2     (3) P = 14
+        Put P = 14 in (1)   (4) G − 3 × 14 = 8, so G = 50
+
+      Made with --seed 1 --count 2 --level easy --ago 5
+
+      """,
+  )
+}
+
+test "a follow-up about one year ago, for two, three and four people" with scenarios {
+  expect_output(
+    "--seed 20 --count 3 --format text --ago 1",
+    """
+      How Old Are They Now?
+      All ages are whole numbers of years. Count “ago” and “in” from today.
+
+      Riddle 1
+      Kenji is at a wedding with his mother Maya.
+        1. In eight years, Kenji will be three times as old as he is now.
+        2. In ten years, Kenji will be a third as old as his mother is now.
+      How old are they now?
+      How old were Kenji and Maya one year ago?
+
+      Riddle 2
+      Tara is at the market with her mother Vera and her brother Walter.
+        1. In five years, Tara will be a third as old as her mother will be then.
+        2. Tara is six times as old as Walter was when she was born.
+        3. Walter is two years older than his sister.
+      How old are they now?
+      How old were Tara, Vera and Walter one year ago?
+
+      Riddle 3
+      Carl is baking bread with his father Samuel, his brother Adam and his mother Bella.
+        1. In fifteen years, Samuel will be four times as old as Adam was three years ago.
+        2. When Bella is twice as old as she is now, Carl will be 60.
+        3. Adam is twice as old as he was nine years ago.
+        4. When Adam is as old as Bella is now, Carl’s and Samuel’s ages will add up to 115.
+      How old are they now?
+      How old were Carl, Samuel, Adam and Bella one year ago?
+
+      Answer 1
+      Kenji is 4 and Maya is 42.
+      One year ago, Kenji was 3 and Maya was 41.
+      Let K and M be the ages of Kenji and Maya today.
+        Clue 1                 K + 8 = 3K
+        Collect terms      (1) 2K = 8
+        Clue 2                 K + 10 = M/3
+        Multiply by 3          3K + 30 = M
+        Collect terms      (2) M − 3K = 30
+        Divide (1) by 2    (3) K = 4
+        Put K = 4 in (2)   (4) M − 3 × 4 = 30, so M = 42
+
+      Answer 2
+      Tara is 12, Vera is 46 and Walter is 14.
+      One year ago, Tara was 11, Vera was 45 and Walter was 13.
+      Let T, V and W be the ages of Tara, Vera and Walter today.
+        Clue 1                              T + 5 = (V + 5)/3
+        Multiply by 3                       3T + 15 = V + 5
+        Collect terms                   (1) V − 3T = 10
+        Clue 2: “when” is T years ago       T = 6(W − T)
+        Simplify                            T = 6W − 6T
+        Collect terms                   (2) 7T − 6W = 0
+        Clue 3                              W = T + 2
+        Collect terms                   (3) W − T = 2
+        Multiply (3) by 6               (4) 6W − 6T = 12
+        Add (2) and (4)                 (5) T = 12
+        Put T = 12 in (2)               (6) 7 × 12 − 6W = 0, so 6W = 84
+        Divide (6) by 6                 (7) W = 14
+        Put T = 12 in (1)               (8) V − 3 × 12 = 10, so V = 46
+
+      Answer 3
+      Carl is 14, Samuel is 45, Adam is 18 and Bella is 46.
+      One year ago, Carl was 13, Samuel was 44, Adam was 17 and Bella was 45.
+      Let C, S, A and B be the ages of Carl, Samuel, Adam and Bella today.
+        Clue 1                                   S + 15 = 4(A − 3)
+        Simplify                                 S + 15 = 4A − 12
+        Collect terms                        (1) 4A − S = 27
+        Clue 2: “when” is in B years         (2) C + B = 60
+        Clue 3                                   A = 2(A − 9)
+        Simplify                                 A = 2A − 18
+        Collect terms                        (3) A = 18
+        Clue 4: “when” is in (B − A) years       (C + (B − A)) + (S + (B − A)) = 115
+        Simplify                             (4) C + S + 2B − 2A = 115
+        Add (1) and (4)                      (5) C + 2A + 2B = 142
+        Subtract (2) from (5)                (6) 2A + B = 82
+        Put A = 18 in (6)                    (7) 2 × 18 + B = 82, so B = 46
+        Put B = 46 in (2)                    (8) C + 46 = 60, so C = 14
+        Put A = 18 in (1)                    (9) 4 × 18 − S = 27, so S = 45
+
+      Made with --seed 20 --count 3 --ago 1
+
+      """,
+  )
+}
+
+test "a follow-up in a key by substitution" with scenarios {
+  expect_output(
+    "--seed 41 --count 1 --level hard --format text --method substitution --ago 10",
+    """
+      How Old Are They Now?
+      All ages are whole numbers of years. Count “ago” and “in” from today.
+
+      Riddle 1
+      Kofi is on a camping trip with his father Samuel, his uncle Walter and his mother Bella.
+        1. Kofi is twice as old as Samuel was when Walter was born.
+        2. When Kofi is as old as Samuel is now, Kofi’s and Walter’s ages will add up to 120.
+        3. Samuel is one year older than Bella.
+        4. Kofi is three times as old as he was twelve years ago.
+      How old are they now?
+      How old were Kofi, Samuel, Walter and Bella ten years ago?
+
+      Answer 1
+      Kofi is 18, Samuel is 49, Walter is 40 and Bella is 48.
+      Ten years ago, Kofi was 8, Samuel was 39, Walter was 30 and Bella was 38.
+      Let K, S, W and B be the ages of Kofi, Samuel, Walter and Bella today.
+        Clue 1: “when” is W years ago            K = 2(S − W)
+        Simplify                             (1) K = 2S − 2W
+        Clue 2: “when” is in (S − K) years       S + (W + (S − K)) = 120
+        Simplify                             (2) 2S + W − K = 120
+        Clue 3                               (3) S = B + 1
+        Clue 4                                   K = 3(K − 12)
+        Simplify                             (4) K = 3K − 36
+        Solve (4) for K                      (5) 2K = 36, so K = 18
+        Put K = 18 in (1)                    (6) 18 = 2S − 2W
+        Put K = 18 in (2)                    (7) 2S + W − 18 = 120
+        Put (3) in (6)                           18 = 2(B + 1) − 2W
+        Simplify                             (8) 18 = 2B + 2 − 2W
+        Put (3) in (7)                           2(B + 1) + W − 18 = 120
+        Simplify                             (9) W + 2B − 16 = 120
+        Solve (8) for W                     (10) 2W = 2B − 16, so W = B − 8
+        Put (10) in (9)                          (B − 8) + 2B − 16 = 120
+        Simplify                            (11) 3B − 24 = 120
+        Solve (11) for B                    (12) 3B = 144, so B = 48
+        Put B = 48 in (10)                  (13) W = 48 − 8, so W = 40
+        Put B = 48 in (3)                   (14) S = 48 + 1, so S = 49
+
+      Made with --seed 41 --count 1 --level hard --ago 10
+
+      """,
+  )
+}
+
+test "the riddles alone, with a follow-up" with scenarios {
+  expect_output(
+    "--seed 60 --count 3 --format text --part riddles --ago 3",
+    """
+      How Old Are They Now?
+      All ages are whole numbers of years. Count “ago” and “in” from today.
+
+      Riddle 1
+      Mateo is waiting for a train with his aunt Keiko.
+        1. In two years, Keiko will be six times as old as her nephew is now.
+        2. Twenty years ago, Keiko was half as old as she is now.
+      How old are they now?
+      How old were Mateo and Keiko three years ago?
+
+      Riddle 2
+      Adam is waiting for a train with his brother Ravi.
+        1. In seven years, Adam will be five times as old as he was five years ago.
+        2. Ravi is eight years younger than Adam will be when Ravi is as old as Adam is now.
+      How old are they now?
+      How old were Adam and Ravi three years ago?
+
+      Riddle 3
+      Kofi is playing cards with his aunt Eva and his mother Sofia.
+        1. Kofi is as old as Eva was when Sofia was 12.
+        2. When Eva is as old as Sofia is now, Eva will be four times as old as Kofi will be then.
+        3. Sofia is six years older than Eva was five years ago.
+      How old are they now?
+      How old were Kofi, Eva and Sofia three years ago?
+
+      Made with --seed 60 --count 3 --ago 3
+
+      """,
+  )
+}
+
+test "the key alone, with a follow-up" with scenarios {
+  expect_output(
+    "--seed 60 --count 3 --format text --part key --ago 3",
+    """
+      How Old Are They Now?
+
+      Answer 1
+      Mateo is 7 and Keiko is 40.
+      Three years ago, Mateo was 4 and Keiko was 37.
+      Let M and K be the ages of Mateo and Keiko today.
+        Clue 1                  K + 2 = 6M
+        Collect terms       (1) 6M − K = 2
+        Clue 2                  K − 20 = K/2
+        Multiply by 2           2K − 40 = K
+        Collect terms       (2) K = 40
+        Put K = 40 in (1)   (3) 6M − 40 = 2, so 6M = 42
+        Divide (3) by 6     (4) M = 7
+
+      Answer 2
+      Adam is 8 and Ravi is 4.
+      Three years ago, Adam was 5 and Ravi was 1.
+      Let A and R be the ages of Adam and Ravi today.
+        Clue 1                                   A + 7 = 5(A − 5)
+        Simplify                                 A + 7 = 5A − 25
+        Collect terms                        (1) 4A = 32
+        Clue 2: “when” is in (A − R) years       R = (A + (A − R)) − 8
+        Simplify                                 R = 2A − R − 8
+        Collect terms                        (2) 2A − 2R = 8
+        Divide (1) by 4                      (3) A = 8
+        Divide (2) by 2                      (4) A − R = 4
+        Put A = 8 in (4)                     (5) 8 − R = 4, so R = 4
+
+      Answer 3
+      Kofi is 11, Eva is 47 and Sofia is 48.
+      Three years ago, Kofi was 8, Eva was 44 and Sofia was 45.
+      Let K, E and S be the ages of Kofi, Eva and Sofia today.
+        Clue 1: “when” is (S − 12) years ago       K = E − (S − 12)
+        Simplify                                   K = E + 12 − S
+        Collect terms                          (1) K + S − E = 12
+        Clue 2: “when” is in (S − E) years         S = 4(K + (S − E))
+        Simplify                                   S = 4K + 4S − 4E
+        Collect terms                          (2) 4E − 4K − 3S = 0
+        Clue 3                                     S = (E − 5) + 6
+        Simplify                                   S = E + 1
+        Collect terms                          (3) S − E = 1
+        Multiply (1) by 4                      (4) 4K + 4S − 4E = 48
+        Add (4) and (2)                        (5) S = 48
+        Put S = 48 in (3)                      (6) 48 − E = 1, so E = 47
+        Put E = 47 and S = 48 in (1)           (7) K + 48 − 47 = 12, so K = 11
+
+      Made with --seed 60 --count 3 --ago 3
+
+      """,
+  )
+}
+
+// Mateo is 7 and Keiko 40. Adam is 8 and Ravi 4. Kofi is 11, Eva 47 and Sofia 48.
+test "a follow-up leaves out whoever wasn't born yet" with scenarios {
+  with_tool(() => {
+    text = run_command("--seed 60 --count 3 --format text --ago 10").stdout
+    expect text.lines().filter(line => line.lower_ascii().contains("ten years ago")) == [
+      "How old was Keiko ten years ago?",
+      "How old were Kofi, Eva and Sofia ten years ago?",
+      "Ten years ago, Keiko was 30.",
+      "Ten years ago, Kofi was 1, Eva was 37 and Sofia was 38.",
+    ]
+
+    expect text.contains("How old are they now?\n\nRiddle 3\n")
+    expect text.contains("Adam is 8 and Ravi is 4.\nLet A and R ")
+  })
+}
