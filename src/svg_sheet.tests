@@ -43,3 +43,13 @@ test "a wide row moves left, to stay inside the margin and clear of its reason" 
   expect label.x() < equation.x()
   expect second.cells.map(cell => cell.x()) == [20.0, 318.0, 328.0]
 }
+
+test "the widest follow-up and its answer each fit on one line" {
+  var rng = random.new(1), members = List<families.Member>()
+  for _ in 0..500 { members.append(families.invent(edit rng, 4).members) }
+  widest = members.max_by(member => drawing.text_width(member.name, :body)) else panic("nobody")
+  family = Family { members: List.filled(4, widest), ages: [95; 4], outing: "" }
+  follow_up = FollowUp.of(family, each(1..=10)) else panic("no follow-up")
+  expect drawing.text_width(english.follow_up_question(family, follow_up), :body) <= drawing.width
+  expect drawing.text_width(english.follow_up_answer(family, follow_up), :body) <= drawing.width
+}
