@@ -84,6 +84,8 @@ with tempfile.TemporaryDirectory() as folder:
     for method in ["elimination", "substitution"]:
         check_widths(Path(folder), sheet("--count", "600", "--method", method))
 
+    check_widths(Path(folder), sheet("--count", "600", "--ago", "3"))
+
     # These have the widest rows among the first 120,000 seeds.
     for seed in [18540, 57323, 58978, 102589]:
         options = ["--count", "1", "--level", "hard", "--method", "substitution"]

@@ -17,3 +17,10 @@ set -eu
 "$PROGRAM" --seed 1 --count 30000 --level hard --format text --method substitution --out hard.txt
 [ "$(grep -c '^Answer ' hard.txt)" = 30000 ]
 [ "$(grep -cE '^  (Add|Subtract) ' hard.txt)" = 0 ]
+
+# On a long sheet, each follow-up has an answer, no age is negative, and nothing else changes.
+"$PROGRAM" --seed 1 --count 10000 --format text --ago 10 --out ago.txt
+[ "$(grep -c '^How old .* ten years ago?$' ago.txt)" = "$(grep -cE '^Ten years ago, ' ago.txt)" ]
+[ "$(grep -cE '^Ten years ago, .* was [^0-9]' ago.txt)" = 0 ]
+sed -e '/^How old .* ten years ago?$/d' -e '/^Ten years ago, /d' -e '$s/ --ago 10$//' ago.txt |
+  cmp - long.txt
