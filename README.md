@@ -17,6 +17,7 @@ Build it with `stet release -o out/ages`. Then:
     out/ages --seed 7 --count 9 --part key -o key.svg         # for you
     out/ages --seed 4 --count 1 --level medium --format text  # the riddle above
     out/ages --seed 7 --count 9 --part key -m substitution    # the same key, by substitution
+    out/ages --seed 7 --count 9 --ago 5 -o sheet.svg          # the same riddles, with a follow-up
 
 The SVG is a stack of A4 pages, so open it in a browser to print it. The foot of each page has the
 options that make its riddles again. Without `--level`, a sheet gets harder as it goes.
@@ -31,6 +32,10 @@ The key solves by elimination, unless you give `--method substitution`. Then it 
 subtracts equations: from E = 3F + 9 and E = F + 35, it writes 3F + 9 = F + 35. NOTES.md says how it
 chooses each step. The method doesn't change the riddles or the footer, so either key matches a
 sheet that's already been handed out.
+
+With `--ago N`, from 1 to 10, a riddle goes on to ask "How old were Hana and Tara five years ago?",
+and the key answers it below today's ages. The riddles and their working stay the same. Anyone who
+wasn't born yet is left out of the follow-up, and if that's everyone, the riddle has none.
 
 It exits with 2 for a bad option, and with 1 if it can't save the sheet.
 
@@ -71,9 +76,12 @@ level that was asked for, or else of each level for a third of the sheet. A clue
 run from the right births to the right times, and the longer one to be cut as the comparison says
 (src/bars.stet).
 
-**Those proofs stop before the page.** They're about clues, equations and bars as data, with the
-meaning that src/statements.stet gives them. What's printed is only tested, on generated sheets, by
-models that see just the finished SVG or text (src/printed.tests):
+A follow-up is proved to be about everyone who was born by then and nobody else, once each and in the
+family's order, and each of its ages to be today's less N (src/follow_ups.stet).
+
+**Those proofs stop before the page.** They're about clues, equations, bars and follow-ups as data,
+with the meaning that src/statements.stet gives them. What's printed is only tested, on generated
+sheets, by models that see just the finished SVG or text (src/printed.tests):
 - A student solves the English, and checks its births, its tenses and that each clue is needed.
 - A tutor checks the key by elimination: its answer, each row of algebra, its reason, and the
   caption about "when".
@@ -81,6 +89,9 @@ models that see just the finished SVG or text (src/printed.tests):
   riddles, answers, bars and footer have to be the same by either method.
 - A ruler measures the bars under each sentence against the axis, with their labels, their sums and
   the thin bar that sets a time. A script also measures the bars on a long sheet.
+- A tutor writes each follow-up and its answer into a sheet that was made without `--ago`. The sheet
+  with it has to have just those lines, so the key answers what's asked, and the riddles, bars and
+  working are unchanged (src/printed_follow_ups.tests).
 
 It's only tested that the search finds a riddle at all, and that the command prints the sheet that
 its options ask for.
