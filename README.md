@@ -40,58 +40,64 @@ wasn't born yet is left out of the follow-up, and if that's everyone, the riddle
 It exits with 2 for a bad option, and with 1 if it can't save the sheet.
 
 ## What's proved, and what's only tested
-A random search proposes riddles. Each is solved and checked at run time, and dropped if it breaks a
-rule or a limit. It's proved that in any riddle that passes (src/riddles.stet):
+A random search proposes riddles. Each is solved and checked as the program runs, and dropped if it
+breaks a rule or a limit. These things are proved of the riddles that pass.
+
+**Each riddle is sound** (src/riddles.stet).
 - The answer's ages are positive whole numbers, every clue is true of them, and no other whole
   numbers make all the clues true.
 - There's one clue for each person, and none names anyone outside the family.
 - Nobody is mentioned at a time before their birth, and every tense agrees with the answer.
 - No clue follows from the others. Without it, a second set of positive whole ages fits the rest,
-  with the parents and grandparents still older than the children.
-- In the key by elimination, the first numbered equations mean just what the clues do. Each later
-  one follows from them, and is the multiple, quotient, sum or difference that its reason says, or
-  else puts in only ages that earlier steps found. Every age is reached.
+  with the parents and grandparents still older than the children. Those ages may be hard to
+  believe, and a follow-up may rule them out.
 
-It's proved that in any key by substitution that's made (src/substitution.stet):
-- The first numbered equations mean just what the clues do, and each later one follows from them.
-- Each later one does what its reason says. It solves one equation for a letter, or puts a solved
-  equation in each side of another, or puts in only ages that earlier steps found.
+**Both keys are right** (src/riddles.stet and src/substitution.stet).
+- The first numbered equations mean just what the clues do.
+- Each later numbered equation follows from them, in the way that its reason says. It puts in an age
+  only after an earlier step has found it.
 - Every age in the answer is reached.
 
-That making one never gets stuck is checked on every call, and tested on 30,000 hard riddles. The
-order of its steps, lowest terms and the least multiplier are only tested.
+That a key by substitution never gets stuck is checked on every call, and tested on 30,000 hard
+riddles. It's only tested that it takes its steps in the order that NOTES.md gives, and keeps its
+fractions and multipliers as small as it can.
 
-It's also proved that the search only returns riddles with (src/promises.stet):
-- The people and the number and kinds of "when" clues in the table above. An easy riddle has at
-  least two tenses, and the others have all three.
-- Tidy clues as NOTES.md defines them, at least one ratio, and no two clues of one shape.
-- Nobody mentioned above 95, and nobody's age compared or added up at 0.
-- A key by elimination of at most 18 numbered equations, in which no coefficient is above 12 and no
-  total above 300.
-- A child of 4 to 18, no two people of one age or initial, no two relatives of one kind, and parents
-  at least 20 years older than their children.
+**The search keeps to its limits** (src/maker.stet and src/promises.stet).
+- A riddle has the people and the "when" clues in the table above. An easy one has at least two
+  tenses, and the others have all three.
+- Its clues are tidy, as NOTES.md defines that. At least one is a ratio, and no two are of one kind,
+  such as two totals.
+- Nobody is mentioned at an age above 95, and nobody's age is compared or added up at 0.
+- A key by elimination has at most 18 numbered equations, and none of those has a coefficient above
+  12 or a total above 300. Unnumbered rows, and a key by substitution, may have larger numbers.
+- A family has a child of 4 to 18, no two people of one age, and no two relatives of one kind, such
+  as two sisters. Parents are at least 20 years older than their children.
+- No two people share an initial. That's proved of each family as it's invented (src/families.stet),
+  but not of the finished riddle.
 
-A sheet is proved to hold as many riddles as were asked for, with the people and "when" clues of the
-level that was asked for, or else of each level for a third of the sheet. A clue's bars are proved to
-run from the right births to the right times, and the longer one to be cut as the comparison says
-(src/bars.stet).
+**A sheet has as many riddles as were asked for** (src/worksheets.stet). They have the people and
+"when" clues of the level that was asked for, or else of each level for a third of the sheet.
 
-A follow-up is proved to be about everyone who was born by then and nobody else, once each and in the
-family's order, and each of its ages to be today's less N (src/follow_ups.stet).
+**A clue's bars run from the right births to the right times** (src/bars.stet). In a comparison, the
+longer bar is cut into copies of the shorter one, or into the difference and one copy.
 
-**Those proofs stop before the page.** They're about clues, equations, bars and follow-ups as data,
-with the meaning that src/statements.stet gives them. What's printed is only tested, on generated
-sheets, by models that see just the finished SVG or text (src/printed.tests):
-- A student solves the English, and checks its births, its tenses and that each clue is needed.
-- A tutor checks the key by elimination: its answer, each row of algebra, its reason, and the
-  caption about "when".
-- Another tutor reworks that key by substitution, and has to get the same rows as the program. The
-  riddles, answers, bars and footer have to be the same by either method.
-- A ruler measures the bars under each sentence against the axis, with their labels, their sums and
-  the thin bar that sets a time. A script also measures the bars on a long sheet.
-- A tutor writes each follow-up and its answer into a sheet that was made without `--ago`. The sheet
-  with it has to have just those lines, so the key answers what's asked, and the riddles, bars and
-  working are unchanged (src/printed_follow_ups.tests).
+**A follow-up names everyone who was born by then, and nobody else** (src/follow_ups.stet). It names
+them once each, in the family's order, and each of its ages is today's less N.
+
+**Those proofs stop before the page.** They cover the clues, equations, bars and follow-ups that the
+program works out, but not the wording, the written algebra or the drawing. Those are only tested,
+by programs that read just the finished SVG or text of generated sheets (src/printed.tests):
+- One solves each riddle from its English, and checks its births, its tenses and that each clue is
+  needed.
+- One checks the key by elimination: its answer, each row of algebra with its reason, and the
+  caption that says how far off a "when" is.
+- One reworks that key by substitution, and has to get the same rows as the program. The riddles,
+  answers, bars and footer have to be the same by either method.
+- One measures the bars under each sentence against the axis, with their labels, their sums and the
+  thin bar that sets a time. A script also measures the bars on a long sheet.
+- One writes each follow-up and its answer into a sheet that was made without `--ago`, and has to get
+  the sheet with `--ago`. So the key answers what's asked, and the riddles, bars and working are
+  unchanged (src/printed_follow_ups.tests).
 
 It's only tested that the search finds a riddle at all, and that the command prints the sheet that
 its options ask for.
