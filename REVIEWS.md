@@ -28,7 +28,7 @@ NOTES.md allows each of these, but a tutor or a student could mind.
    --level medium`, the only other answer without clue 2 has a father of 40 and a son of 30. About 8
    hard riddles in 1,000 have such a clue.
 4. **A key's numbers can be large.** By substitution, riddle 8 of `--seed 101 --count 8 --level hard`
-   has `5Z − 160 = 45Z − 1480`, and 5 hard keys in 1,000 reach four digits. By elimination, the limits
+   has `5Z − 160 = 45Z − 1480`, and 3 hard keys in 1,000 reach four digits. By elimination, the limits
    of 12 and 300 leave out unnumbered rows, such as `B + 60 − H = 6K + 360 − 6H` in riddle 595 of
    `--seed 1 --count 595 --level hard`.
 5. **A long sheet can repeat a riddle** under other names: about 1 in 100 sheets of 30 easy riddles, and 1
