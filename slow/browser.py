@@ -17,12 +17,16 @@ def sheet(*options, seed=1):
     return subprocess.run(command, check=True, capture_output=True, encoding="utf-8").stdout
 
 
-def chromium(folder, name, contents, *options):
+def chromium(folder, name, contents, *options, limit=300):
     """Opens `contents` as a file of this name, and returns what Chromium prints."""
     (folder / name).write_text(contents, encoding="utf-8")
     command = ["chromium", "--headless", "--no-sandbox", f"--user-data-dir={folder}/profile"]
     command += [*options, (folder / name).as_uri()]
-    done = subprocess.run(command, check=True, capture_output=True, encoding="utf-8", timeout=300)
+
+    # `timeout` also stops the processes that Chromium has started.
+    done = subprocess.run(["timeout", str(limit), *command], capture_output=True, encoding="utf-8")
+    assert done.returncode != 124, f"Chromium took more than {limit} s"
+    done.check_returncode()
     return done.stdout
 
 
@@ -38,14 +42,16 @@ def printed_pages(pdf):
             yield [float(number) for number in size], [float(number) for number in matrix]
 
 
-def check_printing(folder):
-    """Each page comes out at the top of an A4 sheet of its own."""
-    svg = sheet("--count", "450", "--part", "riddles")
+def check_printing(folder, svg):
+    """Within a minute, each page comes out at the top of an A4 sheet of its own."""
     pdf = folder / "sheet.pdf"
-    options = [f"--print-to-pdf={pdf}", "--no-pdf-header-footer", "--disable-pdf-tagging"]
-    chromium(folder, "sheet.svg", svg, *options)
+    pdf.unlink(missing_ok=True)
+
+    # A flag such as --disable-pdf-tagging would skip work that's done when a tutor saves a PDF.
+    chromium(folder, "sheet.svg", svg, f"--print-to-pdf={pdf}", "--no-pdf-header-footer", limit=60)
     pages = list(printed_pages(pdf.read_bytes()))
-    assert len(pages) == 150, f"150 pages took {len(pages)} sheets"
+    count = svg.count("class='page'")
+    assert len(pages) == count, f"{count} pages took {len(pages)} sheets"
     for number, ((width, height), matrix) in enumerate(pages, 1):
         assert abs(width - 595.3) < 1 and abs(height - 841.9) < 1, (width, height)
         shift = matrix[5] / matrix[3]
@@ -80,7 +86,8 @@ def check_widths(folder, svg):
 
 
 with tempfile.TemporaryDirectory() as folder:
-    check_printing(Path(folder))
+    check_printing(Path(folder), sheet("--count", "450", "--part", "riddles"))
+    check_printing(Path(folder), sheet("--count", "200", seed=5))
     for method in ["elimination", "substitution"]:
         check_widths(Path(folder), sheet("--count", "600", "--method", method))
 
