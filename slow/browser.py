@@ -5,9 +5,11 @@ import html
 import itertools
 import json
 import os
+import random
 import re
 import subprocess
 import tempfile
+import time
 import zlib
 from pathlib import Path
 
@@ -30,32 +32,69 @@ def chromium(folder, name, contents, *options, limit=300):
     return done.stdout
 
 
+def letters_of(cmap):
+    """Reads a font's table from its glyphs to their letters."""
+    letters = {}
+    for row in re.findall(r"^(?:<\w{4}> ){1,2}<\w{4}>$", cmap.split("endcodespacerange")[1], re.M):
+        *glyphs, letter = [int(number, 16) for number in re.findall(r"\w+", row)]
+        for step, glyph in enumerate(range(glyphs[0], glyphs[-1] + 1)):
+            letters[glyph] = chr(letter + step)
+
+    return letters
+
+
 def printed_pages(pdf):
-    """Yields each sheet's size in points, and the matrix that places its first text."""
+    """Yields each sheet's size in points, the matrix of its first text, and its last text."""
     objects = dict(re.findall(rb"(\d+) 0 obj(.*?)endobj", pdf, re.S))
+
+    def stream(owner, key):
+        packed = objects[re.search(rb"/%s (\d+)" % key, owner)[1]].split(b"stream\n", 1)[1]
+        return zlib.decompress(packed).decode("latin-1")
+
     for page in objects.values():
         if b"/Type /Page\n" in page:
             size = re.search(rb"/MediaBox \[0 0 (\S+) (\S+)\]", page).groups()
-            stream = objects[re.search(rb"/Contents (\d+)", page)[1]].split(b"stream\n", 1)[1]
-            before_text = zlib.decompress(stream).split(b"\nBT\n")[0]
-            matrix = re.findall(rb"(.*) cm\n", before_text)[-1].split()
-            yield [float(number) for number in size], [float(number) for number in matrix]
+            before_text, *texts = stream(page, b"Contents").split("\nBT\n")
+            matrix = re.findall(r"(.*) cm\n", before_text)[-1].split()
+
+            font = objects[re.match(r"/F(\d+)", texts[-1])[1].encode()]
+            letters = letters_of(stream(font, b"ToUnicode"))
+            glyphs = re.findall(r"....", "".join(re.findall(r"<(\w+)> Tj", texts[-1])))
+            last_text = "".join(letters[int(glyph, 16)] for glyph in glyphs)
+            yield list(map(float, size)), list(map(float, matrix)), last_text
 
 
 def check_printing(folder, svg):
-    """Within a minute, each page comes out at the top of an A4 sheet of its own."""
+    """Within a minute, each page comes out in order, at the top of an A4 sheet of its own.
+    Returns the seconds that a page took."""
     pdf = folder / "sheet.pdf"
     pdf.unlink(missing_ok=True)
+    started = time.monotonic()
 
     # A flag such as --disable-pdf-tagging would skip work that's done when a tutor saves a PDF.
     chromium(folder, "sheet.svg", svg, f"--print-to-pdf={pdf}", "--no-pdf-header-footer", limit=60)
+    seconds = time.monotonic() - started
+
     pages = list(printed_pages(pdf.read_bytes()))
     count = svg.count("class='page'")
     assert len(pages) == count, f"{count} pages took {len(pages)} sheets"
-    for number, ((width, height), matrix) in enumerate(pages, 1):
+    for number, ((width, height), matrix, folio) in enumerate(pages, 1):
         assert abs(width - 595.3) < 1 and abs(height - 841.9) < 1, (width, height)
         shift = matrix[5] / matrix[3]
         assert abs(shift) < 1, f"page {number} is {shift:.1f} pixels out of place"
+        assert folio == f"Page {number} of {count}", f"sheet {number} ends with {folio}"
+
+    return seconds / count
+
+
+def check_growth(folder, *options):
+    """Whatever is on the pages, each takes about as long in a long sheet as in a short one."""
+    seed = random.randrange(10**9)
+    print("printing --seed", seed, *options, flush=True)
+    short = check_printing(folder, sheet("--count", "50", *options, seed=seed))
+    for count in ["300", "600"]:
+        long = check_printing(folder, sheet("--count", count, *options, seed=seed))
+        assert long < 2 * short, f"a page took {short:.3f} s at --count 50, {long:.3f} s at {count}"
 
 
 # This goes by where the letters are set, since the ink of an underscore sticks out past that.
@@ -89,6 +128,8 @@ with tempfile.TemporaryDirectory() as folder:
     check_printing(Path(folder), sheet("--count", "450", "--part", "riddles"))
     check_printing(Path(folder), sheet("--count", "200", seed=5))
     for method in ["elimination", "substitution"]:
+        check_growth(Path(folder), "--method", method)
+        check_growth(Path(folder), "--method", method, "--ago", str(random.randint(1, 10)))
         check_widths(Path(folder), sheet("--count", "600", "--method", method))
 
     check_widths(Path(folder), sheet("--count", "600", "--ago", "3"))
