@@ -16,6 +16,7 @@
 9. The riddles, answers, bars and footer are the same by either method.
 10. The key answers just the follow-up that the sheet asks, and each age in that answer is today's age less N.
 11. The families, clues, today's ages, bars and working are the same with or without `--ago`.
+12. A long sheet prints, every page in its place.
 
 ## Other rules
 - A family is a child of 4 to 18 and up to three relatives: parents, siblings, grandparents, an aunt or an uncle. No two share an age, an initial or a word such as "sister". Parents are at least 20 years older than their children.
@@ -32,6 +33,7 @@
 - `--ago N` takes a whole number from 1 to 10. Its follow-up names everyone who is at least N today, in the order and style of today's answer. It isn't a clue, so it has no blanks, bars or equations, and doesn't count in deciding whether a clue is needed.
 - The follow-up has a line of its own after "How old are they now?", and its answer has one after today's ages. Neither is indented, and in the SVG both are in that question's type. The footer ends with `--ago N`, even if no riddle has a follow-up.
 - The key starts on a new page. The text format has no bars.
+- The time to print grows in step with the pages, and 300 riddles with their key take well under a minute.
 - The count has no upper limit, but the whole sheet is held in memory, at about 45 KB for each riddle in an SVG.
 - `--out` replaces a file that's already there.
 

@@ -104,5 +104,6 @@ its options ask for.
 
 The gate's tests see where each piece of text is put, but use no font and no browser. After changing
 the layout, run `stet build && PROGRAM=tmp/main slow/browser.py`. It checks in Chromium that text
-stays inside the margins and clear of other text, and that 150 pages each print in place. No other
-browser has been tried.
+stays inside the margins and clear of other text, and that sheets of up to 600 riddles with their
+keys print within a minute, in a time that grows in step with their pages, and with each page in its
+place. No other browser has been tried.

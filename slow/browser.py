@@ -101,7 +101,7 @@ def check_growth(folder, *options):
 MEASURE = """
 const pages = [...document.querySelectorAll(".page")].map(page =>
   [...page.querySelectorAll("text")].filter(text => text.textContent).map(text => {
-    const start = text.getStartPositionOfChar(0).matrixTransform(text.getCTM())
+    const start = text.getStartPositionOfChar(0).matrixTransform(text.getScreenCTM())
     const left = Math.round(start.x), right = Math.round(start.x + text.getComputedTextLength())
     return [text.textContent, left, right, start.y]
   }))

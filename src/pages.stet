@@ -44,12 +44,15 @@ fn draw_page(page: Page, footer: Str, folio: Str) -> Html {
   sheet.content
 }
 
+// Each page is an <svg> of its own with a role, or the time to print grows as the square of the
+// pages. Chromium would draw every <g> again for each sheet of paper, and without the role it would
+// tag all of a PDF's text in one long list.
 pub fn document(title: Str, pages: [Page], footer: Str) -> Text {
   var body: Html = ""
   for at, page in pages {
     content = draw_page(page, footer, "Page {at + 1} of {pages.size}")
     body.add(
-      "<g class='page' transform='translate({px(margin)} {px(F64(at) * page_height)})'>\n{content}</g>\n"
+      "<svg class='page' role='group' y='{px(F64(at) * page_height)}' width='{px(page_width)}' height='{px(page_height)}' viewBox='{px(-margin)} 0 {px(page_width)} {px(page_height)}'>\n{content}</svg>\n"
     )
   }
 

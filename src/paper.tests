@@ -70,16 +70,21 @@ fn check_sheets(svg: Str, count: Int) {
 // Also checks that each page is an A4 sheet further down, and that the picture shows them all.
 fn marks_by_page(svg: Str) -> List<List<Mark>> {
   var pages = List<List<Mark>>(), tops = List<F64>()
-  for source in between(svg, `fill="#fff"/>`, "</svg>").trim().lines() {
-    if source.starts_with("<g class='page' ") {
+  for source in between(svg, `fill="#fff"/>`, "</svg>\n</svg>").trim().lines() {
+    if source.starts_with("<svg ") {
       expect tops.is_empty()
-      expect number_in(between(source, "translate(56 ", ")")) == F64(pages.size) * a4_height
+
+      // slow/browser.py has found that a long sheet prints quickly if its pages begin like this.
+      top = F64(pages.size) * a4_height
+      expect source
+        == "<svg class='page' role='group' y='{top}' width='794' height='1123' viewBox='-56 0 794 1123'>"
       pages.push([])
       tops.push(0.0)
     } else if source.starts_with("<g ") {
       tops.push(number_in(between(source, "translate(0 ", ")")))
-    } else if source == "</g>" {
+    } else if source is "</g>" | "</svg>" {
       _ = tops.pop()
+      expect tops.is_empty() == (source == "</svg>")
     } else {
       pages[pages.size - 1].push(read_mark(source, tops.sum()))
     }

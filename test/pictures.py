@@ -22,7 +22,7 @@ def shapes(group, top=0.0):
 
 
 answers = bars = 0
-for page in ElementTree.fromstring(svg).findall("{*}g"):
+for page in ElementTree.fromstring(svg).findall("{*}svg"):
     ticks, edges = {}, None
     for tag, shape, top in shapes(page):
         text = "".join(shape.itertext())

@@ -11,7 +11,7 @@ set -eu
 
 "$PROGRAM" --seed 1 --count 10000 --out long.svg
 [ "$(grep -c '>Riddle [0-9]*: ' long.svg)" = 10000 ]
-[ "$(tail -n 1 long.svg)" = '</svg>' ]
+[ "$(tail -n 2 long.svg | tr -d '\n')" = '</svg></svg>' ]
 
 # Each of many hard riddles has a key by substitution, which never adds or subtracts equations.
 "$PROGRAM" --seed 1 --count 30000 --level hard --format text --method substitution --out hard.txt
