@@ -721,3 +721,17 @@ test "a follow-up leaves out whoever wasn't born yet" with scenarios {
     expect text.contains("Adam is 8 and Ravi is 4.\nLet A and R ")
   })
 }
+
+test "no clue is printed just to rule out a grandparent older than neither parent" with scenarios {
+  with_tool(() => {
+    (seed, needless) = each(
+      // This only rules out such ages as a mother of 62, a father of 60 and a grandmother of 43.
+      (1833, "Sofia is two years younger than Diego will be when Ben is twice as old as she"),
+      // This only rules out a father of 30, a mother of 25 and a grandfather of 25.
+      (63853, "Nadia is half as old as she will be in ten years."),
+    )
+
+    text = run_command("--seed {seed} --count 1 --level hard --format text").stdout
+    expect text.contains("Riddle 1\n") and not text.contains(needless)
+  })
+}
