@@ -1,3 +1,6 @@
+import ./english
+import ./student { Question }
+
 fn many(level: Level, count: Size) -> List<Riddle> {
   var rng = random.new(1)
   List.filled_by(count, _ => make(edit rng, level))
@@ -54,4 +57,47 @@ test "trying every pair of ages finds one answer, and more without either clue" 
 
     expect both == 1 and first > 1 and second > 1
   }
+}
+
+fn family_with(edit rng: random.Rng, parents: Int, grandparents: Int) -> Family {
+  loop {
+    family = families.invent(edit rng, 4)
+    roles = family.members.map(member => member.role)
+    if roles.count(role => role == :parent) == parents
+        and roles.count(role => role == :grandparent) == grandparents {
+      return family
+    }
+  }
+}
+
+// Sheets seldom have these families. A riddle that's dropped for no reason would matter too, since
+// it changes a sheet that a tutor may have handed out.
+test "with three generations, a riddle is dropped just when a student finds a clue needless" {
+  set_time_limit(120s)
+  (parents, grandparents) = each((2, 1), (1, 1), (1, 2))
+  var rng = random.new(1), kept = 0, dropped = 0
+  while kept < 2000 {
+    family = family_with(edit rng, parents, grandparents)
+    plan = draw_plan(edit rng, :hard, 4)
+    clues = plan.filter_map(((shape, clock)) => find_clue(edit rng, family, shape, clock))
+    if clues.size < plan.size { continue }
+
+    question = Question {
+      introduction: english.introduction(family),
+      clues: clues.map(clue => english.sentence(family, clue)),
+    }
+
+    _ = Riddle.of(family, clues) catch flaw {
+      if flaw == :no_single_answer { continue }
+      expect flaw == :redundant
+      expect question.solve() fails :needless_clue
+      dropped += 1
+      continue
+    }
+
+    expect question.solve() == family.ages[..]
+    kept += 1
+  }
+
+  expect dropped >= 100
 }

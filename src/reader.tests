@@ -37,15 +37,21 @@ pub fn names_in(introduction: Str) -> List<Text> {
   read_cast(introduction).map(character => character.name[..1].upper_ascii() + character.name[1..])
 }
 
-// Whether the parents and grandparents are older than all the children.
+// Whether the parents and grandparents are older than all the children and, if both parents are
+// there, each grandparent is older than one of them.
 pub fn fit_introduction(introduction: Str, ages: [Int]) -> Bool {
-  var children = List<Int>(), elders = List<Int>()
+  var children = List<Int>(), parents = List<Int>(), grandparents = List<Int>()
   for at, character in read_cast(introduction) {
     if character.generation == 0 { children.push(ages[at]) }
-    if character.generation is 1 | 2 { elders.push(ages[at]) }
+    if character.generation == 1 { parents.push(ages[at]) }
+    if character.generation == 2 { grandparents.push(ages[at]) }
   }
 
-  elders.all(elder => children.all(child => child < elder))
+  if parents is [one, other] and grandparents.any(age => age <= one and age <= other) {
+    return false
+  }
+
+  (parents + grandparents).all(elder => children.all(child => child < elder))
 }
 
 // Someone at a time, which is in years from today.

@@ -21,12 +21,31 @@ spec fn allows(statement: Statement, ages: Ages) -> Bool {
 }
 
 // Whether a reader could take these ages for the answer, going by who the people are. An aunt may
-// be younger than her niece, and a grandmother may be from the other side of the family.
+// be younger than her niece.
 spec fn could_be_ages_of(members: [Member], ages: Ages) -> Bool {
-  members.size <= max_people and every person, member in members {
-    ages[person] >= 1 and every other, relative in members {
-      if relative.role is :parent | :grandparent and member.role is :child | :sibling {
-        ages[other] > ages[person]
+  members.size <= max_people
+    and every person, member in members {
+      ages[person] >= 1 and every other, relative in members {
+        if relative.role is :parent | :grandparent and member.role is :child | :sibling {
+          ages[other] > ages[person]
+        }
+      }
+    }
+    and grandparents_fit(members, ages)
+}
+
+// A grandparent is the parent of one of two parents. If there's only one, they may be from the
+// other side of the family.
+spec fn grandparents_fit(members: [Member], ages: Ages) -> Bool {
+  every elder, grandparent in members {
+    every one, parent in members {
+      every other, spouse in members {
+        if grandparent.role == :grandparent
+            and parent.role == :parent
+            and spouse.role == :parent
+            and one != other {
+          ages[elder] > ages[one] or ages[elder] > ages[other]
+        }
       }
     }
   }
