@@ -17,6 +17,7 @@
 10. The key answers just the follow-up that the sheet asks, and each age in that answer is today's age less N.
 11. The families, clues, today's ages, bars and working are the same with or without `--ago`.
 12. A long sheet prints, every page in its place.
+13. No clue is there only to rule out a grandparent who is older than neither parent.
 
 ## Other rules
 - A family is a child of 4 to 18 and up to three relatives: parents, siblings, grandparents, an aunt or an uncle. No two share an age, an initial or a word such as "sister". Parents are at least 20 years older than their children.
@@ -24,7 +25,8 @@
 - A riddle has one clue for each person, no two of the same shape. At least one is a ratio, and at least two tenses appear.
 - Tidy means up to six times as old, down to a quarter as old, totals that are multiples of 5, and differences of up to 10, or a multiple of 5 between today's ages.
 - Nobody is mentioned at an age above 95.
-- A clue follows from the others unless, without it, a second set of positive whole ages fits the rest, with their births and tenses, and with parents and grandparents older than the children. Those ages may be hard to believe, such as a grandfather of 136.
+- A clue follows from the others unless, without it, a second set of positive whole ages fits the rest, with their births and tenses, and with parents and grandparents older than the children. If the riddle has both parents, a grandparent is also older than at least one of them, and the same age isn't older. Those ages may be hard to believe, such as a grandfather of 136.
+- Tutors remake keys from the footer, so the same options keep making the same riddles. If a new rule drops a riddle, only the sheets that had it change, and only from that riddle on.
 - "When Tom was born" is allowed, but nobody's age is compared or added up at 0.
 - A sheet may have the same riddle twice, under other names.
 - A key by elimination has at most 18 numbered equations, with no coefficient above 12 and no total above 300. A key by substitution has no such limits.

@@ -49,8 +49,13 @@ breaks a rule or a limit. These things are proved of the riddles that pass.
 - There's one clue for each person, and none names anyone outside the family.
 - Nobody is mentioned at a time before their birth, and every tense agrees with the answer.
 - No clue follows from the others. Without it, a second set of positive whole ages fits the rest,
-  with the parents and grandparents still older than the children. Those ages may be hard to
-  believe, and a follow-up may rule them out.
+  with the parents and grandparents still older than the children. If the riddle has both parents, a
+  grandparent is also older than at least one of them.
+
+The test of a needed clue goes no further. With only one parent in the riddle, a grandparent may be
+from the other side, and so may be the younger of the two. Ages that are merely hard to believe still
+count, such as a father of 40 with a son of 30, and so do ages that a follow-up would rule out. It's
+only tested that a riddle isn't dropped for a clue that it does need.
 
 **Both keys are right** (src/riddles.stet and src/substitution.stet).
 - The first numbered equations mean just what the clues do.

@@ -735,3 +735,132 @@ test "no clue is printed just to rule out a grandparent older than neither paren
     expect text.contains("Riddle 1\n") and not text.contains(needless)
   })
 }
+
+test "a riddle stays if a second answer has a grandmother older than just one parent"
+    with scenarios {
+  expect_output(
+    "--seed 287272 --count 1 --level hard --format text",
+    """
+      How Old Are They Now?
+      All ages are whole numbers of years. Count “ago” and “in” from today.
+
+      Riddle 1
+      Kenji is painting a fence with his grandmother Zoe, his father Felix and his mother Priya.
+        1. When Priya is as old as Felix is now, Felix’s and Priya’s ages will add up to 85.
+        2. Five years ago, Felix was six times as old as his son was then.
+        3. In nine years, Kenji will be a third as old as his grandmother was seven years ago.
+        4. Priya is six years younger than Zoe was when Priya was 15.
+      How old are they now?
+
+      Answer 1
+      Kenji is 11, Zoe is 67, Felix is 41 and Priya is 38.
+      Let K, Z, F and P be the ages of Kenji, Zoe, Felix and Priya today.
+        Clue 1: “when” is in (F − P) years         (F + (F − P)) + F = 85
+        Simplify                               (1) 3F − P = 85
+        Clue 2                                     F − 5 = 6(K − 5)
+        Simplify                                   F − 5 = 6K − 30
+        Collect terms                          (2) 6K − F = 25
+        Clue 3                                     K + 9 = (Z − 7)/3
+        Multiply by 3                              3K + 27 = Z − 7
+        Collect terms                          (3) Z − 3K = 34
+        Clue 4: “when” is (P − 15) years ago       P = (Z − (P − 15)) − 6
+        Simplify                                   P = Z + 9 − P
+        Collect terms                          (4) 2P − Z = 9
+        Add (3) and (4)                        (5) 2P − 3K = 43
+        Multiply (1) by 2                      (6) 6F − 2P = 170
+        Add (6) and (5)                        (7) 6F − 3K = 213
+        Divide (7) by 3                        (8) 2F − K = 71
+        Multiply (2) by 2                      (9) 12K − 2F = 50
+        Add (9) and (8)                       (10) 11K = 121
+        Divide (10) by 11                     (11) K = 11
+        Put K = 11 in (2)                     (12) 6 × 11 − F = 25, so F = 41
+        Put F = 41 in (1)                     (13) 3 × 41 − P = 85, so P = 38
+        Put K = 11 in (3)                     (14) Z − 3 × 11 = 34, so Z = 67
+
+      Made with --seed 287272 --count 1 --level hard
+
+      """,
+  )
+}
+
+test "a riddle stays if a second answer has a grandmother no older than the only parent"
+    with scenarios {
+  expect_output(
+    "--seed 1500 --count 1 --level hard --format text",
+    """
+      How Old Are They Now?
+      All ages are whole numbers of years. Count “ago” and “in” from today.
+
+      Riddle 1
+      Nadia is flying a kite with her grandmother Clara, her father Samuel and her sister Ruth.
+        1. Nadia is six times as old as her sister.
+        2. Samuel is twice as old as Nadia will be when Ruth is 15.
+        3. Four years ago, Nadia was a third as old as she is now.
+        4. When Nadia is three times as old as she is now, Ruth’s and Clara’s ages will add up to 90.
+      How old are they now?
+
+      Answer 1
+      Nadia is 6, Clara is 65, Samuel is 40 and Ruth is 1.
+      Let N, C, S and R be the ages of Nadia, Clara, Samuel and Ruth today.
+        Clue 1                                    N = 6R
+        Collect terms                         (1) N − 6R = 0
+        Clue 2: “when” is in (15 − R) years       S = 2(N + (15 − R))
+        Simplify                                  S = 2N + 30 − 2R
+        Collect terms                         (2) S + 2R − 2N = 30
+        Clue 3                                    N − 4 = N/3
+        Multiply by 3                             3N − 12 = N
+        Collect terms                         (3) 2N = 12
+        Clue 4: “when” is in 2N years             (R + 2N) + (C + 2N) = 90
+        Simplify                              (4) 4N + C + R = 90
+        Divide (3) by 2                       (5) N = 6
+        Put N = 6 in (1)                      (6) 6 − 6R = 0, so 6R = 6
+        Divide (6) by 6                       (7) R = 1
+        Put N = 6 and R = 1 in (4)            (8) 4 × 6 + C + 1 = 90, so C = 65
+        Put N = 6 and R = 1 in (2)            (9) S + 2 × 1 − 2 × 6 = 30, so S = 40
+
+      Made with --seed 1500 --count 1 --level hard
+
+      """,
+  )
+}
+
+test "a riddle with both parents and no grandparent stays" with scenarios {
+  expect_output(
+    "--seed 33898 --count 1 --level hard --format text",
+    """
+      How Old Are They Now?
+      All ages are whole numbers of years. Count “ago” and “in” from today.
+
+      Riddle 1
+      Samuel is waiting for a train with his mother Clara, his father Emil and his brother Tom.
+        1. When Clara was 40, Samuel was 5.
+        2. Tom is eight years younger than Clara was when Emil was twice as old as Samuel is now.
+        3. Samuel is half as old as he will be in twelve years.
+        4. In four years, Tom will be a third as old as Clara will be then.
+      How old are they now?
+
+      Answer 1
+      Samuel is 12, Clara is 47, Emil is 50 and Tom is 13.
+      Let S, C, E and T be the ages of Samuel, Clara, Emil and Tom today.
+        Clue 1: “when” is (C − 40) years ago       S − (C − 40) = 5
+        Simplify                                   S + 40 − C = 5
+        Collect terms                          (1) C − S = 35
+        Clue 2: “when” is (E − 2S) years ago       T = (C − (E − 2S)) − 8
+        Simplify                                   T = 2S + C − E − 8
+        Collect terms                          (2) 2S + C − E − T = 8
+        Clue 3                                     S = (S + 12)/2
+        Multiply by 2                              2S = S + 12
+        Collect terms                          (3) S = 12
+        Clue 4                                     T + 4 = (C + 4)/3
+        Multiply by 3                              3T + 12 = C + 4
+        Collect terms                          (4) C − 3T = 8
+        Put S = 12 in (1)                      (5) C − 12 = 35, so C = 47
+        Put C = 47 in (4)                      (6) 47 − 3T = 8, so 3T = 39
+        Divide (6) by 3                        (7) T = 13
+        Put S = 12, C = 47 and T = 13 in (2)   (8) 2 × 12 + 47 − E − 13 = 8, so E = 50
+
+      Made with --seed 33898 --count 1 --level hard
+
+      """,
+  )
+}

@@ -76,7 +76,7 @@ test "with three generations, a riddle is dropped just when a student finds a cl
   set_time_limit(120s)
   (parents, grandparents) = each((2, 1), (1, 1), (1, 2))
   var rng = random.new(1), kept = 0, dropped = 0
-  while kept < 2000 {
+  while kept < 2000 or dropped < 100 {
     family = family_with(edit rng, parents, grandparents)
     plan = draw_plan(edit rng, :hard, 4)
     clues = plan.filter_map(((shape, clock)) => find_clue(edit rng, family, shape, clock))
@@ -98,6 +98,4 @@ test "with three generations, a riddle is dropped just when a student finds a cl
     expect question.solve() == family.ages[..]
     kept += 1
   }
-
-  expect dropped >= 100
 }

@@ -3,7 +3,7 @@ import ./equations { Linear }
 import ./families { Family, Member }
 import ./solver { Step }
 import ./statements {
-  Ages, Statement, everyone_is_born, is_true, max_people, names_only, tenses_agree,
+  Ages, Person, Statement, everyone_is_born, is_true, max_people, names_only, tenses_agree,
 }
 
 pub type Flaw =
@@ -128,7 +128,9 @@ fn cofactor(rows: [Linear], columns: [Int], column: Int) -> Int {
 
 // With one equation too few, the whole solutions are evenly spaced along a line. Returns the two
 // that are next to `ages`. Births, tenses, kinship and being positive each hold on an unbroken
-// stretch of that line, so if neither of the two keeps them all, none further away does.
+// stretch of that line, so if neither of the two keeps them all, none further away does. That goes
+// for being older than one of two parents too, since an invented grandparent is older than both:
+// once both have caught up, they stay ahead.
 fn neighbors(rows: [Linear], ages: Ages) -> List<Ages> {
   columns = List.filled_by(rows.size + 1, column => column)
   direction = columns.map(column => cofactor(rows, columns, column))
@@ -143,11 +145,30 @@ fn neighbors(rows: [Linear], ages: Ages) -> List<Ages> {
   })
 }
 
+// This is false unless the family has both parents.
+fn is_older_than_neither_parent(person: Person, ages: Ages, family: Family) -> Bool {
+  for one, parent in family.members {
+    for other, spouse in family.members[..one] {
+      if parent.role == :parent
+          and spouse.role == :parent
+          and ages[person] <= min(ages[one], ages[other]) {
+        return true
+      }
+    }
+  }
+
+  false
+}
+
 fn is_rival(clues: [Statement], left_out: Int, ages: Ages, family: Family) -> Bool {
   claim if result { needs_clue(clues, left_out, ages, family.members) }
 
   for person, member in family.members {
     if ages[person] < 1 { return false }
+    if member.role == :grandparent and is_older_than_neither_parent(person, ages, family) {
+      return false
+    }
+
     for other, relative in family.members {
       if member.role.descends_from(relative.role) and ages[other] <= ages[person] { return false }
     }
