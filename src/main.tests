@@ -92,6 +92,30 @@ test "--out replaces a file that's already there" with scenarios {
   })
 }
 
+test "a name that promises another format is refused, and its file is left alone" with scenarios {
+  with_tool(() => {
+    (options, name, advice) = each(
+      ("-o", "sheet.pdf", "browser"),
+      ("--format text --out", "Sheet.PDF", "browser"),
+      ("-o", "sheet.txt", "--format text"),
+      ("--format text -o", "sheet.Svg", "--format svg"),
+    )
+
+    before: Text? = each(none, "last week\n")
+    if before is some(contents) { write_file(name, contents) }
+    result = run_command("--seed 1 {options} {name}")
+    expect result.exit_code == 2 and result.stdout == "" and result.stderr.contains(advice)
+    expect read_file(name) == before
+  })
+}
+
+test "only the end of a name counts" with scenarios {
+  with_tool(() => {
+    expect run_command("--seed 1 --format text -o sheet.pdf.txt") == CommandResult {}
+    expect read_file("sheet.pdf.txt") == run_command("--seed 1 --format text").stdout
+  })
+}
+
 test "an unknown method is refused, and the message names the known ones" with scenarios {
   with_tool(() => {
     stderr = "ages: --method has to be one of elimination, substitution (see --help)\n"
