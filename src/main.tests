@@ -116,6 +116,52 @@ test "only the end of a name counts" with scenarios {
   })
 }
 
+// Names are put together from these, so that they end in every way, and come close to doing so.
+table Piece | spelling: Str {
+  word      | "sheet"
+  accented  | "é"
+  dot       | "."
+  bare_pdf  | "pdf"
+  bare_svg  | "svg"
+  pdf       | ".pdf"
+  svg       | ".svg"
+  txt       | ".txt"
+  html      | ".html"
+}
+
+type Pieces = List<Piece> where 1 <= it.size <= 4
+
+test "a saved file is what its name says, and no other name is refused" (
+  pieces: Pieces,
+  capitals: u32,
+  format: Format,
+) with scenarios {
+  plain = pieces.map(piece => piece.spelling).join("")
+  if plain is "." | ".." { return }  // These are folders.
+  var name = ""
+  for at, char in plain.char_list() {
+    name.add(if (capitals >> at) & 1 == 1 { "{char}".upper_ascii() } else { "{char}" })
+  }
+
+  with_tool(() => {
+    options = "-s 7 -n 1 -f {format.name}"
+    printed = run_command(options).stdout
+    is_honest = match plain.cut_last('.').1 else "" {
+      "pdf" => false
+      "svg" => printed.starts_with("<svg ")
+      "txt" => printed.starts_with("How Old Are They Now?\n")
+      else => true
+    }
+
+    result = run_command("{options} -o {name}")
+    if is_honest {
+      expect result == CommandResult {} and read_file(name) == printed
+    } else {
+      expect result.exit_code == 2 and result.stderr != "" and read_file(name) is none
+    }
+  })
+}
+
 test "an unknown method is refused, and the message names the known ones" with scenarios {
   with_tool(() => {
     stderr = "ages: --method has to be one of elimination, substitution (see --help)\n"
