@@ -18,6 +18,7 @@
 11. The families, clues, today's ages, bars and working are the same with or without `--ago`.
 12. A long sheet prints, every page in its place.
 13. No clue is there only to rule out a grandparent who is older than neither parent.
+14. A file that's saved as `.svg` is an SVG, one saved as `.txt` is text, and none is saved as `.pdf`.
 
 ## Other rules
 - A family is a child of 4 to 18 and up to three relatives: parents, siblings, grandparents, an aunt or an uncle. No two share an age, an initial or a word such as "sister". Parents are at least 20 years older than their children.

@@ -37,6 +37,11 @@ With `--ago N`, from 1 to 10, a riddle goes on to ask "How old were Hana and Tar
 and the key answers it below today's ages. The riddles and their working stay the same. Anyone who
 wasn't born yet is left out of the follow-up, and if that's everyone, the riddle has none.
 
+`--out` refuses a name that ends in `.pdf`, in capitals or not. For a PDF, save an SVG and print it
+from a browser. It also refuses `.txt` without `--format text`, and `.svg` with it. These are bad
+options, which make no file and leave an old one untouched. Every other name is saved as it's given,
+in the format that `--format` says, and replaces a file that's already there.
+
 It exits with 2 for a bad option, and with 1 if it can't save the sheet.
 
 ## What's proved, and what's only tested
@@ -104,8 +109,8 @@ by programs that read just the finished SVG or text of generated sheets (src/pri
   the sheet with `--ago`. So the key answers what's asked, and the riddles, bars and working are
   unchanged (src/printed_follow_ups.tests).
 
-It's only tested that the search finds a riddle at all, and that the command prints the sheet that
-its options ask for.
+It's only tested that the search finds a riddle at all, that the command prints the sheet that its
+options ask for, and that a saved file is what its name says.
 
 The gate's tests see where each piece of text is put, but use no font and no browser. After changing
 the layout, run `stet build && PROGRAM=tmp/main slow/browser.py`. It checks in Chromium that text

@@ -20,6 +20,14 @@ data Options {
   format: Format = :svg,          // only the SVG has the bars
   out: cli.File?,                 // where to save it; without this, it's printed
 }
+  where not ends_in(out, ".pdf"),
+    "--out can't make a PDF, so save an SVG and print it from a browser",
+    format == :text or not ends_in(out, ".txt"), "--out ends in .txt, so give --format text",
+    format == :svg or not ends_in(out, ".svg"), "--out ends in .svg, so give --format svg"
+
+fn ends_in(out: cli.File?, ending: Str) -> Bool {
+  out is some(file) and file.text().lower_ascii().ends_with(ending)
+}
 
 Options is cli.Cli {
   count as "-n --count",
