@@ -1,12 +1,11 @@
 # Notes
 
 ## Open questions about the spec
-- **What should `--ago` ask when someone wasn't born yet?** Asking about everyone would break rule 3, and choosing another family would break rule 11. So the follow-up leaves that person out, as in "How old was Tara five years ago?", and a riddle in which nobody was born yet has none. With `--ago 5`, about 13 riddles in 100 leave someone out, and 1 in 200 has no follow-up. With `--ago 10`, that's 48 and 7 in 100. A sharp student may take a missing name as a hint that the person is young.
-- **Is someone who is exactly N today asked about?** We say yes, since that isn't before their birth, so the key says "Tom was 0". We take rule 2 to be about today's ages. It's about 1 riddle in 10, from `--ago 4` up.
+None.
 
 ## Rules that must always hold
 1. A riddle has exactly one answer, and it's the one in the key.
-2. Every age in the answer is a positive whole number.
+2. Every age in today's answer is a positive whole number.
 3. Nobody is mentioned at a time before their birth, in a clue or in a follow-up.
 4. "Was" is only said of the past, and "will be" of the future.
 5. No statement follows from the others.
@@ -33,7 +32,7 @@
 - A key by elimination has at most 18 numbered equations, with no coefficient above 12 and no total above 300. A key by substitution has no such limits.
 - A key needn't take the shortest way, and may come back to an equation that it already has.
 - A sentence has at most one "when". "She" or "he" is only used if it fits just one person named so far, and "her son" if there is just one.
-- `--ago N` takes a whole number from 1 to 10. Its follow-up names everyone who is at least N today, in the order and style of today's answer. It isn't a clue, so it has no blanks, bars or equations, and doesn't count in deciding whether a clue is needed.
+- `--ago N` takes a whole number from 1 to 10. Its follow-up names everyone who is at least N today, in the order and style of today's answer, so the key may say "Tom was 0". Anyone younger is left out, and if that's everyone, the riddle has no follow-up. It isn't a clue, so it has no blanks, bars or equations, and doesn't count in deciding whether a clue is needed.
 - The follow-up has a line of its own after "How old are they now?", and its answer has one after today's ages. Neither is indented, and in the SVG both are in that question's type. The footer ends with `--ago N`, even if no riddle has a follow-up.
 - The key starts on a new page. The text format has no bars.
 - The time to print grows in step with the pages, and 300 riddles with their key take well under a minute.
