@@ -1,43 +1,31 @@
 # Notes
 
-## Open questions about the spec
-None.
-
 ## Rules that must always hold
-1. A riddle has exactly one answer, and it's the one in the key.
-2. Every age in today's answer is a positive whole number.
-3. Nobody is mentioned at a time before their birth, in a clue or in a follow-up.
-4. "Was" is only said of the past, and "will be" of the future.
-5. No statement follows from the others.
-6. The English, the equation and the bars for a statement all say the same thing.
-7. Every step in the key follows from the riddle's equations, and is what its reason says, by either method.
-8. Every riddle has a key by substitution, which reaches every age without adding or subtracting equations.
-9. The riddles, answers, bars and footer are the same by either method.
-10. The key answers just the follow-up that the sheet asks, and each age in that answer is today's age less N.
-11. The families, clues, today's ages, bars and working are the same with or without `--ago`.
-12. A long sheet prints, every page in its place.
-13. No clue is there only to rule out a grandparent who is older than neither parent.
-14. A file that's saved as `.svg` is an SVG, one saved as `.txt` is text, and none is saved as `.pdf`.
+1. A riddle has exactly one answer, in positive whole numbers, and it's the one in the key.
+2. Nobody is mentioned at a time before their birth, in a clue or in a follow-up.
+3. "Was" is only said of the past, and "will be" of the future.
+4. No clue follows from the others. Without it, a second set of positive whole ages fits the rest, with their births and tenses, and with the parents and grandparents older than the children. If the riddle has both parents, a grandparent is also older than at least one of them, and the same age isn't older.
+5. The English, the equation and the bars for a clue all say the same thing.
+6. Every step in the key follows from the riddle's equations, and is what its reason says, by either method.
+7. Every riddle has a key by substitution, which reaches every age without adding or subtracting equations.
+8. Tutors remake keys from the footer, so the same options keep making the same riddles, and `--method` changes only the key's working. If a new rule drops a riddle, only the sheets that had it change, and only from that riddle on.
+9. `--ago N` adds only the follow-ups, their answers and its own option in the footer. The key answers just the follow-up that the sheet asks, and each age in that answer is today's age less N.
+10. A long sheet prints with every page in its place, in a time that grows in step with the pages. 300 riddles with their key take well under a minute.
+11. A file that's saved as `.svg` is an SVG, one saved as `.txt` is text, and none is saved as `.pdf`.
 
 ## Other rules
 - A family is a child of 4 to 18 and up to three relatives: parents, siblings, grandparents, an aunt or an uncle. No two share an age, an initial or a word such as "sister". Parents are at least 20 years older than their children.
 - Everyone is taken to have the same birthday, so ages and the gaps between them are whole years.
-- A riddle has one clue for each person, no two of the same shape. At least one is a ratio, and at least two tenses appear.
+- A riddle has one clue for each person, and no two of one kind, such as two totals. At least one is a ratio.
 - Tidy means up to six times as old, down to a quarter as old, totals that are multiples of 5, and differences of up to 10, or a multiple of 5 between today's ages.
-- Nobody is mentioned at an age above 95.
-- A clue follows from the others unless, without it, a second set of positive whole ages fits the rest, with their births and tenses, and with parents and grandparents older than the children. If the riddle has both parents, a grandparent is also older than at least one of them, and the same age isn't older. Those ages may be hard to believe, such as a grandfather of 136.
-- Tutors remake keys from the footer, so the same options keep making the same riddles. If a new rule drops a riddle, only the sheets that had it change, and only from that riddle on.
-- "When Tom was born" is allowed, but nobody's age is compared or added up at 0.
-- A sheet may have the same riddle twice, under other names.
-- A key by elimination has at most 18 numbered equations, with no coefficient above 12 and no total above 300. A key by substitution has no such limits.
-- A key needn't take the shortest way, and may come back to an equation that it already has.
+- Nobody is mentioned at an age above 95. "When Tom was born" is allowed, but nobody's age is compared or added up at 0.
 - A sentence has at most one "when". "She" or "he" is only used if it fits just one person named so far, and "her son" if there is just one.
-- `--ago N` takes a whole number from 1 to 10. Its follow-up names everyone who is at least N today, in the order and style of today's answer, so the key may say "Tom was 0". Anyone younger is left out, and if that's everyone, the riddle has no follow-up. It isn't a clue, so it has no blanks, bars or equations, and doesn't count in deciding whether a clue is needed.
-- The follow-up has a line of its own after "How old are they now?", and its answer has one after today's ages. Neither is indented, and in the SVG both are in that question's type. The footer ends with `--ago N`, even if no riddle has a follow-up.
-- The key starts on a new page. The text format has no bars.
-- The time to print grows in step with the pages, and 300 riddles with their key take well under a minute.
+- A sheet may have the same riddle twice, under other names.
+- A key by elimination has at most 18 numbered equations, and none of those has a coefficient above 12 or a total above 300. Unnumbered rows, and a key by substitution, have no such limits.
+- A key needn't take the shortest way, and may come back to an equation that it already has.
+- In the SVG, the key starts on a new page.
+- A follow-up names people in the order and style of today's answer, and its key may say "Tom was 0". It has a line of its own after "How old are they now?", and its answer has one after today's ages. Neither is indented, and in the SVG both are in that question's type. The footer ends with `--ago N`, even if no riddle has a follow-up.
 - The count has no upper limit, but the whole sheet is held in memory, at about 45 KB for each riddle in an SVG.
-- `--out` replaces a file that's already there.
 
 ## A key by substitution
 Each clue has the same rows as by elimination, without "Collect terms". Its last row is numbered, and starts out *open*. These steps repeat until no equation is open:
