@@ -1,56 +1,15 @@
-// These tests run the real main on a simulated machine.
+// These tests run the real main on a simulated machine. The sheets that it has to go on printing
+// exactly are in sheets.tests.
 import server/scenarios { CommandResult, read_file, run_command, write_file }
 
 pub fn with_tool(scene: fn()) { scenarios.run(main, autostart: false, scene) }
 
-test "the riddles and the key can be made apart" with scenarios {
-  with_tool(() => {
-    both = run_command("-f text -s 7 -n 3").stdout
-    riddles = run_command("-f text -s 7 -n 3 --part riddles").stdout
-    key = run_command("-f text -s 7 -n 3 --part key").stdout
-    expect riddles.count("Riddle ") == 3
-      and not riddles.contains("=")
-      and not riddles.contains("Answer")
-    expect key.count("Answer ") == 3 and not key.contains("Riddle")
-    for line in riddles.lines() + key.lines() { expect both.contains(line) }
-  })
-}
+// Choosing what the sheet has
 
-test "a sheet says how to make it again" with scenarios {
+test "by default it prints six riddles that get harder, and their key" with scenarios {
   with_tool(() => {
-    first =
-      run_command(each("-f text -n 2", "-f text -n 1 --level hard", "-f text -n 2 --ago 4")).stdout
-    (_, some(options)) = first.cut_text("Made with ") else panic("no options")
-    expect run_command("-f text {options.trim()}").stdout == first
-    expect run_command("-s 1").stdout != run_command("-s 2").stdout
-  })
-}
-
-test "without --seed, the riddles are new each time" with scenarios {
-  with_tool(() => {
-    expect run_command("-f text").stdout != run_command("-f text").stdout
-  })
-}
-
-test "it saves what it would have printed" with scenarios {
-  with_tool(() => {
-    expect run_command("-s 7 -o sheet") == CommandResult {}
-    expect read_file("sheet")?.starts_with("<svg ") == true
-    expect read_file("sheet") == run_command("-s 7").stdout
-  })
-}
-
-test "a bad option exits with 2, and a failed save with 1" with scenarios {
-  with_tool(() => {
-    for options in [
-      "-n 0", "-n x", "--level impossible", "--seed -1", "--part all", "-m add", "extra",
-    ] {
-      result = run_command(options)
-      expect result.exit_code == 2 and result.stdout == "" and result.stderr.starts_with("ages: ")
-    }
-
-    expect run_command("-o missing/sheet")
-      == CommandResult { exit_code: 1, stderr: "ages: \"missing/sheet\": no such file or folder\n" }
+    sheet = worksheets.make(Recipe { seed: 9, count: 6, level: none })
+    expect run_command("--seed 9").stdout == svg_sheet.render(sheet, :both, :elimination)
   })
 }
 
@@ -68,6 +27,19 @@ test "it prints the sheet that its options ask for" with scenarios {
   })
 }
 
+test "the riddles and the key can be made apart" with scenarios {
+  with_tool(() => {
+    both = run_command("-f text -s 7 -n 3").stdout
+    riddles = run_command("-f text -s 7 -n 3 --part riddles").stdout
+    key = run_command("-f text -s 7 -n 3 --part key").stdout
+    expect riddles.count("Riddle ") == 3
+      and not riddles.contains("=")
+      and not riddles.contains("Answer")
+    expect key.count("Answer ") == 3 and not key.contains("Riddle")
+    for line in riddles.lines() + key.lines() { expect both.contains(line) }
+  })
+}
+
 test "--level sets every riddle's level" with scenarios {
   with_tool(() => {
     (level, whens) = each(("easy", 0), ("medium", 1), ("hard", 2))
@@ -77,10 +49,59 @@ test "--level sets every riddle's level" with scenarios {
   })
 }
 
-test "by default it prints six riddles that get harder, and their key" with scenarios {
+// Making a sheet again
+
+test "a sheet says how to make it again" with scenarios {
   with_tool(() => {
-    sheet = worksheets.make(Recipe { seed: 9, count: 6, level: none })
-    expect run_command("--seed 9").stdout == svg_sheet.render(sheet, :both, :elimination)
+    first =
+      run_command(each("-f text -n 2", "-f text -n 1 --level hard", "-f text -n 2 --ago 4")).stdout
+    (_, some(options)) = first.cut_text("Made with ") else panic("no options")
+    expect run_command("-f text {options.trim()}").stdout == first
+    expect run_command("-s 1").stdout != run_command("-s 2").stdout
+  })
+}
+
+test "without --seed, the riddles are new each time" with scenarios {
+  with_tool(() => {
+    expect run_command("-f text").stdout != run_command("-f text").stdout
+  })
+}
+
+// Bad options
+
+test "a bad option exits with 2" with scenarios {
+  with_tool(() => {
+    for options in [
+      "-n 0", "-n x", "--level impossible", "--seed -1", "--part all", "-m add", "extra",
+    ] {
+      result = run_command(options)
+      expect result.exit_code == 2 and result.stdout == "" and result.stderr.starts_with("ages: ")
+    }
+  })
+}
+
+test "an unknown method is refused, and the message names the known ones" with scenarios {
+  with_tool(() => {
+    stderr = "ages: --method has to be one of elimination, substitution (see --help)\n"
+    expect run_command("--method graphing") == CommandResult { exit_code: 2, stderr }
+  })
+}
+
+test "--ago has to be a whole number from 1 to 10" with scenarios {
+  with_tool(() => {
+    result =
+      run_command(each("--ago 0", "--ago 11", "--ago five", "--ago -1", "--ago 2.5", "--ago"))
+    expect result.exit_code == 2 and result.stdout == "" and result.stderr.contains("--ago")
+  })
+}
+
+// Saving with --out
+
+test "it saves what it would have printed" with scenarios {
+  with_tool(() => {
+    expect run_command("-s 7 -o sheet") == CommandResult {}
+    expect read_file("sheet")?.starts_with("<svg ") == true
+    expect read_file("sheet") == run_command("-s 7").stdout
   })
 }
 
@@ -89,6 +110,13 @@ test "--out replaces a file that's already there" with scenarios {
     write_file("sheet", "old ".repeat(1000))
     expect run_command("-s 7 -n 1 -f text -o sheet") == CommandResult {}
     expect read_file("sheet") == run_command("-s 7 -n 1 -f text").stdout
+  })
+}
+
+test "a failed save exits with 1" with scenarios {
+  with_tool(() => {
+    expect run_command("-o missing/sheet")
+      == CommandResult { exit_code: 1, stderr: "ages: \"missing/sheet\": no such file or folder\n" }
   })
 }
 
@@ -159,20 +187,5 @@ test "a saved file is what its name says, and no other name is refused" (
     } else {
       expect result.exit_code == 2 and result.stderr != "" and read_file(name) is none
     }
-  })
-}
-
-test "an unknown method is refused, and the message names the known ones" with scenarios {
-  with_tool(() => {
-    stderr = "ages: --method has to be one of elimination, substitution (see --help)\n"
-    expect run_command("--method graphing") == CommandResult { exit_code: 2, stderr }
-  })
-}
-
-test "--ago has to be a whole number from 1 to 10" with scenarios {
-  with_tool(() => {
-    result =
-      run_command(each("--ago 0", "--ago 11", "--ago five", "--ago -1", "--ago 2.5", "--ago"))
-    expect result.exit_code == 2 and result.stdout == "" and result.stderr.contains("--ago")
   })
 }
