@@ -80,6 +80,13 @@ test "a bad option exits with 2" with scenarios {
   })
 }
 
+test "a count of 0 is refused, and the message names --count" with scenarios {
+  with_tool(() => {
+    result = run_command("--count 0")
+    expect result.exit_code == 2 and result.stdout == "" and result.stderr.contains("--count")
+  })
+}
+
 test "an unknown method is refused, and the message names the known ones" with scenarios {
   with_tool(() => {
     stderr = "ages: --method has to be one of elimination, substitution (see --help)\n"
@@ -115,8 +122,9 @@ test "--out replaces a file that's already there" with scenarios {
 
 test "a failed save exits with 1" with scenarios {
   with_tool(() => {
-    expect run_command("-o missing/sheet")
-      == CommandResult { exit_code: 1, stderr: "ages: \"missing/sheet\": no such file or folder\n" }
+    (options, name) = each(("-o", "missing/sheet"), ("--seed 1 --out", "missing/sheet.svg"))
+    expect run_command("{options} {name}")
+      == CommandResult { exit_code: 1, stderr: "ages: \"{name}\": no such file or folder\n" }
   })
 }
 

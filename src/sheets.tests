@@ -11,6 +11,25 @@ pub fn expect_sheet(name: Str, options: Str) {
   with_tool(() => { expect run_command(options) == CommandResult { stdout } })
 }
 
+// By elimination
+
+test "six riddles that get harder, and their key" with scenarios {
+  expect_sheet("elimination_default.txt", "--seed 3 --format text")
+}
+
+test "a hard riddle for four people, and its key" with scenarios {
+  expect_sheet("elimination_hard.txt", "--seed 1833 --count 1 --level hard --format text")
+}
+
+test "a key by elimination, asked for by name" with scenarios {
+  expect_sheet(
+    "elimination_key.txt",
+    "--seed 11 --count 2 --level easy --format text --part key --method elimination",
+  )
+}
+
+// By substitution
+
 test "easy riddles and their key by substitution" with scenarios {
   expect_sheet(
     "substitution_easy.txt",
@@ -53,12 +72,7 @@ test "the riddles alone, with a method" with scenarios {
   )
 }
 
-test "a key by elimination, asked for by name" with scenarios {
-  expect_sheet(
-    "elimination_key.txt",
-    "--seed 11 --count 2 --level easy --format text --part key --method elimination",
-  )
-}
+// With a follow-up
 
 test "easy riddles with a follow-up" with scenarios {
   expect_sheet("follow_up_easy.txt", "--seed 1 --count 2 --level easy --format text --ago 5")
@@ -75,6 +89,13 @@ test "a follow-up in a key by substitution" with scenarios {
   )
 }
 
+test "an SVG with a follow-up and a key by substitution" with scenarios {
+  expect_sheet(
+    "follow_up_substitution.svg",
+    "--seed 4 --count 1 --level medium --method substitution --ago 2",
+  )
+}
+
 test "the riddles alone, with a follow-up" with scenarios {
   expect_sheet(
     "follow_up_riddles_alone.txt",
@@ -84,6 +105,17 @@ test "the riddles alone, with a follow-up" with scenarios {
 
 test "the key alone, with a follow-up" with scenarios {
   expect_sheet("follow_up_key_alone.txt", "--seed 60 --count 3 --format text --part key --ago 3")
+}
+
+test "a follow-up about one person, and a riddle that has none" with scenarios {
+  expect_sheet(
+    "follow_up_unborn_riddles.txt",
+    "--seed 60 --count 3 --format text --part riddles --ago 10",
+  )
+}
+
+test "a key in which someone was 0" with scenarios {
+  expect_sheet("follow_up_unborn_key.txt", "--seed 60 --count 3 --format text --part key --ago 8")
 }
 
 // Mateo is 7 and Keiko 40. Adam is 8 and Ravi 4. Kofi is 11, Eva 47 and Sofia 48.
