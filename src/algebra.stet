@@ -1,9 +1,8 @@
 // Writes out a riddle's equations and their solution, for the key.
 import ./english
-import ./equations { Linear }
+import ./equations { Line, Linear }
 import ./families { Family }
 import ./riddles { Riddle }
-import ./solver { Line }
 import ./statements { Mention, Milestone, Person, Statement, Time }
 import ./substitution { Choice, Equation }
 
@@ -143,7 +142,8 @@ pub fn clue_rows(riddle: Riddle, line: Line, method: Method) -> List<Row> {
   reason = if clue is :compare(_, :fraction(parts), _) { "Multiply by {parts}" } else { "Simplify" }
   add_row(edit rows, reason, both_sides(family, Equation { left, right }))
   if method == :elimination {
-    equation = collected(riddle.steps[line].equation, person => variable(family, person))
+    equation =
+      collected(riddle.elimination_steps[line].equation, person => variable(family, person))
     add_row(edit rows, "Collect terms", equation)
   }
 
@@ -157,7 +157,7 @@ fn put_ages_reason(family: Family, known: [Person], line: Line) -> Text {
 }
 
 fn elimination_row(riddle: Riddle, line: Line) -> Row {
-  (family, step) = (riddle.family, riddle.steps[line])
+  (family, step) = (riddle.family, riddle.elimination_steps[line])
   var equation = collected(step.equation, person => variable(family, person))
   reason = match step.reason {
     :given => "Clue {line + 1}"
@@ -165,8 +165,8 @@ fn elimination_row(riddle: Riddle, line: Line) -> Row {
     :divide(source, divisor) => "Divide {label(source)} by {divisor}"
     :add(first, second) => "Add {label(first)} and {label(second)}"
     :subtract(first, second) => "Subtract {label(second)} from {label(first)}"
-    :substitute(source) => {
-      before = riddle.steps[source].equation
+    :put_ages(source) => {
+      before = riddle.elimination_steps[source].equation
       known = before.unknowns().filter(person => step.equation.terms[person] == 0)
       filled_in = collected(before, person => {
         if known.has(person) { "{family.ages[person]}" } else { variable(family, person) }
@@ -270,8 +270,10 @@ fn substitution_rows(riddle: Riddle) -> List<Row> {
 pub fn solution_rows(riddle: Riddle, method: Method) -> List<Row> {
   first = riddle.clues.size
   match method {
-    :elimination =>
-      List.filled_by(riddle.steps.size - first, at => elimination_row(riddle, first + at))
+    :elimination => List.filled_by(
+      riddle.elimination_steps.size - first,
+      at => elimination_row(riddle, first + at),
+    )
     :substitution => substitution_rows(riddle)
   }
 }

@@ -4,6 +4,9 @@ import ./statements { Ages, Mention, Person, Statement, Time, is_true, max_peopl
 // A multiple of each age, plus a constant. As an equation, it says that this comes to zero.
 pub data Linear { terms: [Int; max_people] = [0; max_people], constant: Int = 0 }
 
+// A position in a solution's list of steps, by either method.
+pub type Line = Size
+
 pub spec fn value(linear: Linear, ages: Ages) -> Int {
   terms = linear.terms
   terms[0] * ages[0]

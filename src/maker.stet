@@ -39,7 +39,7 @@ const largest_factor = 6
 const draws_per_clue = 100
 const families_per_plan = 50
 
-// A student should be able to do the working by hand, and it should fit on a page.
+// A student should be able to do the elimination by hand, and it should fit on a page.
 const largest_term = 12
 const largest_total = 300
 const most_steps = 18
@@ -201,7 +201,7 @@ fn suits(riddle: Riddle, level: Level) -> Bool {
 
   tense_count = Tense.all.count(tense => riddle.clues.any(clue => uses_tense(clue, tense)))
   has_ratio = riddle.clues.any(clue => clue is :compare(_, :times(2..) | :fraction(_), _))
-  has_small_numbers = riddle.steps.all(step => {
+  has_small_numbers = riddle.elimination_steps.all(step => {
     step.equation.constant.abs() <= largest_total
       and step.equation.terms.all(term => term.abs() <= largest_term)
   })
@@ -209,7 +209,7 @@ fn suits(riddle: Riddle, level: Level) -> Bool {
   tense_count >= level.tense_count
     and has_ratio
     and has_small_numbers
-    and riddle.steps.size <= most_steps
+    and riddle.elimination_steps.size <= most_steps
 }
 
 fn attempt(edit rng: random.Rng, family: Family, plan: [(Shape, Clock)]) -> Riddle? {
@@ -234,7 +234,7 @@ pub fn make(edit rng: random.Rng, level: Level) -> Riddle {
   claim every clue in result.clues { is_tidy(clue) }
   claim every clue in result.clues { stays_in_lifetimes(clue, result.family.ages) }
   claim any clue in result.clues { is_ratio(clue) }
-  claim can_be_worked_by_hand(result.steps)
+  claim can_be_worked_by_hand(result.elimination_steps)
   claim every clue in result.clues { has_one_when_at_most(clue) }
   claim shapes_differ(result.clues)
   claim mixes_tenses(result.clues, level)

@@ -25,7 +25,8 @@ test "every seed makes a riddle of its level" (seed: u64, level: Level) {
   if level != :easy { expect Set.of(times.map(time => time.tense())).size == 3 }
 }
 
-test "riddles don't repeat, and have every kind of clue" {
+// A sheet may have the same riddle twice. This only shows that the search has plenty to draw on.
+test "the first hundred riddles of one seed are all different, and have every kind of clue" {
   level = each(Level.medium, Level.hard)
   made = many(level, 100)
   expect Set.of(made.map(riddle => riddle.clues)).size == 100

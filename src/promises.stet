@@ -1,9 +1,9 @@
 // What NOTES.md and README.md promise of a riddle, beyond its being sound. Only claims use these.
 // The numbers are written out on purpose: if they were the search's own constants, loosening one
 // would go unnoticed.
+import ./elimination { Step }
 import ./families { Member, Role }
 import ./maker { Clock, Level, Shape }
-import ./solver { Step }
 import ./statements { Ages, Mention, Person, Statement, Tense, Time, age_at, max_people }
 
 spec fn is_parent_of(elder: Role, younger: Role) -> Bool {

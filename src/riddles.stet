@@ -1,7 +1,7 @@
 // A riddle that keeps the rules. The only way to get one is `Riddle.of`, which checks them all.
+import ./elimination { Step }
 import ./equations { Linear }
 import ./families { Family, Member }
-import ./solver { Step }
 import ./statements {
   Ages, Person, Statement, everyone_is_born, is_true, max_people, names_only, tenses_agree,
 }
@@ -61,7 +61,7 @@ spec fn needs_clue(clues: [Statement], left_out: Int, rival: Ages, members: [Mem
 pub type Riddle {
   pub readonly family: Family,
   pub readonly clues: List<Statement>,
-  pub readonly steps: List<Step>,
+  pub readonly elimination_steps: List<Step>,
   rivals: List<Ages>,  // for each clue, ages that only it rules out
 }
   // There's one clue for each person, and no clue names anyone outside the family.
@@ -87,23 +87,25 @@ pub type Riddle {
   claim @rivals.size == @clues.size
   claim every at, rival in @rivals { needs_clue(@clues, at, rival, @family.members) }
 
-  // Every step follows from the clues.
+  // Every step of the elimination follows from the clues.
   claim every ages: Ages {
-    if every clue in @clues { is_true(clue, ages) } { solver.steps_hold(@steps, ages) }
+    if every clue in @clues { is_true(clue, ages) } {
+      elimination.steps_hold(@elimination_steps, ages)
+    }
   }
 
   // The first steps mean just what the clues do, in order.
-  claim @steps.size >= @clues.size
+  claim @elimination_steps.size >= @clues.size
   claim every at, clue in @clues {
     every ages: Ages {
-      is_true(clue, ages) == (equations.value(@steps[at].equation, ages) == 0)
+      is_true(clue, ages) == (equations.value(@elimination_steps[at].equation, ages) == 0)
     }
   }
 
   // Each later step is what its reason says, and each person's age is in a step of its own.
-  claim solver.reasons_are_right(@steps, @clues.size)
+  claim elimination.reasons_are_right(@elimination_steps, @clues.size)
   claim every person in 0..@family.members.size {
-    any step in @steps { solver.states_age(step.equation, person) }
+    any step in @elimination_steps { elimination.states_age(step.equation, person) }
   }
 
 fn flaw_in(clue: Statement, ages: Ages) -> Flaw? {
@@ -193,9 +195,9 @@ pub fn Riddle.of(family: Family, clues: [Statement]) -> Riddle {
   }
 
   givens = clues.map(clue => equations.equation(clue))
-  solution = solver.solve(givens) else fail Flaw.no_single_answer
+  solution = elimination.solve(givens) else fail Flaw.no_single_answer
   prove every ages: Ages {
-    if every clue in clues { is_true(clue, ages) } { solver.all_hold(givens, ages) }
+    if every clue in clues { is_true(clue, ages) } { elimination.all_hold(givens, ages) }
   }
 
   prove every person in 0..size { family.ages[person] == solution.ages[person] }
@@ -208,5 +210,5 @@ pub fn Riddle.of(family: Family, clues: [Statement]) -> Riddle {
     rivals.push(rival)
   }
 
-  Riddle { family, clues: copy clues, steps: solution.steps, rivals }
+  Riddle { family, clues: copy clues, elimination_steps: solution.steps, rivals }
 }

@@ -1,8 +1,7 @@
 // Solves a riddle by substitution alone, and keeps each step. Unlike elimination, this has to
 // know which side of an equation each term is on.
-import ./equations { Linear, age_of, is_multiple, number, value }
+import ./equations { Line, Linear, age_of, is_multiple, number, value }
 import ./riddles { Riddle }
-import ./solver { Line }
 import ./statements { Ages, Person, is_true, max_people }
 
 // An equation that's solved for a letter keeps its denominator on the left, so G = 5C/8 is 8G = 5C.

@@ -1,5 +1,5 @@
-// A model of a tutor, who checks a printed key against the printed riddle, one row at a time. It
-// shares no code with the program.
+// A model of a tutor, who checks a printed key by elimination against the printed riddle, one row
+// at a time. It shares no code with the program.
 import ./calculator { error_of, value_of }
 import ./reader
 import ./student { Question }
@@ -91,7 +91,7 @@ fn Tutor.check_clue(edit self, rows: [Row]) {
 }
 
 // Only ages that have already been found may be put in.
-fn Tutor.check_substitution(self, reason: Str, source: Terms, filled_in: Str, terms: Terms) {
+fn Tutor.check_put_ages(self, reason: Str, source: Terms, filled_in: Str, terms: Terms) {
   var left = copy source
   for value in reason.trim_prefix("Put ").cut_text(" in ").0.replace(" and", ",").split_text(", ") {
     person = @letters.find(Char(value[0])) else panic("{value} is nobody's age")
@@ -112,7 +112,7 @@ fn Tutor.check_step(self, row: Row) {
     ["Divide", a, "by", n] => expect scaled(whole_number(n), terms) == @numbered[a]
     ["Add", a, "and", b] => expect terms == mix(1, @numbered[a], 1, @numbered[b])
     ["Subtract", b, "from", a] => expect terms == mix(1, @numbered[a], -1, @numbered[b])
-    ["Put", .., "in", a] => @check_substitution(row.reason, @numbered[a], first, terms)
+    ["Put", .., "in", a] => @check_put_ages(row.reason, @numbered[a], first, terms)
     else => panic("unknown reason {row.reason}")
   }
 }

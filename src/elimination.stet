@@ -1,9 +1,7 @@
-// Solves equations as a student would, by elimination and then substitution, and keeps each step.
-import ./equations { Linear, age_of, is_mix, is_multiple, value }
+// Solves equations by elimination, as a student would, and keeps each step. Every riddle is solved
+// this way as it's made, to show that it has one answer, whichever method its key uses.
+import ./equations { Line, Linear, age_of, is_mix, is_multiple, value }
 import ./statements { Ages, Person, max_people }
-
-// A position in the list of steps.
-pub type Line = Size
 
 pub type Reason =
   | given
@@ -11,7 +9,7 @@ pub type Reason =
   | divide(Line, Int)
   | add(Line, Line)
   | subtract(Line, Line)  // the first minus the second
-  | substitute(Line)      // puts in the ages that are known by now
+  | put_ages(Line)        // puts in the ages that are known by now
 
 pub data Step { reason: Reason, equation: Linear }
 
@@ -53,7 +51,7 @@ spec fn is_justified(reason: Reason, equation: Linear, earlier: [Step]) -> Bool 
       a < count and b < count and is_mix(equation, 1, earlier[a].equation, 1, earlier[b].equation)
     :subtract(a, b) =>
       a < count and b < count and is_mix(equation, 1, earlier[a].equation, -1, earlier[b].equation)
-    :substitute(a) => a < count
+    :put_ages(a) => a < count
       and (is_filled_in(equation, 1, earlier[a].equation, earlier)
         or is_filled_in(equation, -1, earlier[a].equation, earlier))
   }
@@ -87,6 +85,9 @@ type Working { givens: List<Linear>, steps: List<Step> }
 
 // The equation that's used to remove a person's age from all the others.
 data Pivot { line: Line, person: Person }
+
+// The line that should give a person's age, as in T = 8.
+data FoundAge { line: Line, person: Person }
 
 // Changes the signs, if need be, so that the equation is written with no negative total.
 fn upright(equation: Linear) -> Linear {
@@ -125,18 +126,17 @@ fn Working.simplify(edit self, line: Line) -> Line {
   @write(:divide(line, divisor), equation.divided(divisor))
 }
 
-// Each of `known` is a line that should give one age, as in T = 8.
-fn Working.substitute(edit self, line: Line, known: [Pivot]) -> Line {
+fn Working.put_ages(edit self, line: Line, known: [FoundAge]) -> Line {
   var equation = @equation(line)
-  for answer in known {
+  for found in known {
     invariant is_filled_in(equation, 1, @steps[line].equation, @steps)
 
     // If the line is like 2T = 7, there's no answer to be found.
-    if @equation(answer.line).terms != age_of(answer.person).terms { continue }
-    equation = equation.plus(@equation(answer.line), -equation.terms[answer.person])
+    if @equation(found.line).terms != age_of(found.person).terms { continue }
+    equation = equation.plus(@equation(found.line), -equation.terms[found.person])
   }
 
-  if equation == @equation(line) { line } else { @write(:substitute(line), upright(equation)) }
+  if equation == @equation(line) { line } else { @write(:put_ages(line), upright(equation)) }
 }
 
 // Returns what to multiply each of two terms by, to make them the same size.
@@ -171,7 +171,7 @@ fn Working.effort(self, pivot: Pivot, lines: [Line]) -> Int {
     other = @equation(line)
     if line == pivot.line or other.terms[pivot.person] == 0 { return 0 }
 
-    // An equation with one unknown is better solved and substituted.
+    // An equation with one unknown is better solved, and its age put in the others.
     if own.unknowns().size == 1 or other.unknowns().size == 1 { return 1000 }
     (pivot_factor, factor) = multipliers(own.terms[pivot.person], other.terms[pivot.person])
     10 + pivot_factor + factor
@@ -185,7 +185,7 @@ fn Working.easiest_pivot(self, lines: [Line]) -> Pivot? {
 
 // Adds steps until each age has a line of its own, or no equation has an unknown left.
 fn Working.work_out(edit self) {
-  var lines = List<Line>(), pivots = List<Pivot>(), known = List<Pivot>()
+  var lines = List<Line>(), pivots = List<Pivot>(), known = List<FoundAge>()
   for line in 0..@givens.size { lines.push(@simplify(line)) }
 
   while @easiest_pivot(lines) is some(pivot) {
@@ -195,8 +195,8 @@ fn Working.work_out(edit self) {
   }
 
   for pivot in reverse pivots {
-    line = @substitute(pivot.line, known)
-    known.push(Pivot { ..pivot, line: @simplify(line) })
+    line = @put_ages(pivot.line, known)
+    known.push(FoundAge { line: @simplify(line), person: pivot.person })
   }
 }
 

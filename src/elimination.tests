@@ -1,20 +1,20 @@
 // Returns the equation ax + by = total.
 fn pair(a: Int, b: Int, total: Int) -> Linear { Linear { terms: [a, b, 0, 0], constant: -total } }
 
-test "it eliminates, divides and substitutes" {
+test "it eliminates, divides and puts in an age" {
   solution = solve([pair(1, -2, 12), pair(2, 3, 122)]) else panic("no solution")
   expect solution.ages == [40, 14, 0, 0]
   expect solution.steps[2..] == [
     Step { reason: :multiply(0, 2), equation: pair(2, -4, 24) },
     Step { reason: :subtract(1, 2), equation: pair(0, 7, 98) },
     Step { reason: :divide(3, 7), equation: pair(0, 1, 14) },
-    Step { reason: :substitute(0), equation: pair(1, 0, 40) },
+    Step { reason: :put_ages(0), equation: pair(1, 0, 40) },
   ]
 }
 
-test "an age that's given is substituted, and not eliminated" {
+test "an age that's given is put in, and not eliminated" {
   solution = solve([pair(0, 1, 14), pair(1, -2, 12)]) else panic("no solution")
-  expect solution.steps[2..] == [Step { reason: :substitute(1), equation: pair(1, 0, 40) }]
+  expect solution.steps[2..] == [Step { reason: :put_ages(1), equation: pair(1, 0, 40) }]
 }
 
 test "there's no solution unless there's just one, in positive whole numbers" {
