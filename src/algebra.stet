@@ -8,8 +8,20 @@ import ./substitution { Choice, Equation }
 
 pub type Method = elimination | substitution
 
-// `label` is a number such as "(2)", or is empty on the way to a numbered equation.
-pub data Row { reason: Text, equation: Text, label: Text = "" }
+// An equation as it's printed, with its terms in the order that the reader sees them.
+pub data Sides { left: Text, right: Text }
+
+// A row may reach its equation in two halves, as in "2F = 26, so F = 13", where `lead_in` is the
+// first. `label` is a number such as "(2)", or is empty on the way to a numbered equation.
+pub data Row { reason: Text, lead_in: Sides? = none, equation: Sides, label: Text = "" }
+
+// `clues` has the rows that take each clue to its numbered equation, and `solution` has the rest.
+pub data KeyRows { clues: List<List<Row>>, solution: List<Row> }
+
+pub fn Row.algebra(self) -> Text {
+  first = @lead_in else return "{@equation.left} = {@equation.right}"
+  "{first.left} = {first.right}, so {@equation.left} = {@equation.right}"
+}
 
 const digits = ascii_set("0123456789")
 
@@ -57,13 +69,16 @@ fn expression(family: Family, linear: Linear) -> Text {
   sum_text(linear, person => variable(family, person))
 }
 
-fn both_sides(family: Family, equation: Equation) -> Text {
-  "{expression(family, equation.left)} = {expression(family, equation.right)}"
+fn both_sides(family: Family, left: Linear, right: Linear) -> Sides {
+  Sides { left: expression(family, left), right: expression(family, right) }
 }
 
 // Writes an equation with the unknowns on the left and a number on the right.
-fn collected(equation: Linear, name: fn(Person) -> Text) -> Text {
-  "{sum_text(Linear { terms: equation.terms }, name)} = {sum_text(equations.number(-equation.constant), name)}"
+fn collected(equation: Linear, name: fn(Person) -> Text) -> Sides {
+  Sides {
+    left: sum_text(Linear { terms: equation.terms }, name),
+    right: sum_text(equations.number(-equation.constant), name),
+  }
 }
 
 fn milestone_text(family: Family, milestone: Milestone) -> Text {
@@ -93,18 +108,21 @@ fn age_text(family: Family, mention: Mention) -> Text {
 }
 
 // Writes the equation in the same order as the sentence, with nothing simplified.
-fn translation(family: Family, clue: Statement) -> Text {
+fn translation(family: Family, clue: Statement) -> Sides {
   ages = clue.mentions().map(mention => age_text(family, mention))
   right = match clue {
     :compare(_, :times(factor), _) => product(factor, ages[1])
     :compare(_, :fraction(parts), _) => "{bracketed(ages[1])}/{parts}"
     :compare(_, :older(gap), _) =>
       "{bracketed(ages[1])} {if gap < 0 { "−" } else { "+" }} {gap.abs()}"
-    :total(_, _, _, total) => return "{bracketed(ages[0])} + {bracketed(ages[1])} = {total}"
+    :total(_, _, _, total) => return Sides {
+      left: "{bracketed(ages[0])} + {bracketed(ages[1])}",
+      right: "{total}",
+    }
     :aged(_, years) => "{years}"
   }
 
-  "{ages[0]} = {right}"
+  Sides { left: ages[0], right }
 }
 
 // Says how far off the clue's "when" is, if it has one.
@@ -114,40 +132,30 @@ fn time_hint(family: Family, clue: Statement) -> Text {
   ": “when” is {if mention.time.tense() == :past { "{years} ago" } else { "in {years}" }}"
 }
 
-fn sorted_sides(equation: Str) -> List<List<Str>> {
-  equation.split('=').map(side => side.words().list().sorted())
+fn has_same_terms(side: Str, other: Str) -> Bool {
+  side.words().list().sorted() == other.words().list().sorted()
 }
 
 // Whether each side has the same terms as before, perhaps in another order.
-fn repeats(equation: Str, before: Str) -> Bool { sorted_sides(equation) == sorted_sides(before) }
+fn Sides.repeats(self, before: Sides) -> Bool {
+  has_same_terms(@left, before.left) and has_same_terms(@right, before.right)
+}
 
 // Adds the row, unless it only repeats the one before.
-fn add_row(edit rows: List<Row>, reason: Str, equation: Str) {
-  if rows.last() is some(last) and repeats(equation, last.equation) { return }
+fn add_row(edit rows: List<Row>, take reason: Text, take equation: Sides) {
+  if rows.last() is some(last) and equation.repeats(last.equation) { return }
   rows.push(Row { reason, equation })
 }
 
-fn number_last(edit rows: List<Row>, line: Line) {
-  last = rows.size - 1
-  rows[last].label = label(line)
-}
-
-// Takes a clue from its words to a numbered equation.
-pub fn clue_rows(riddle: Riddle, line: Line, method: Method) -> List<Row> {
+// Takes a clue from its words to an equation with no brackets or fractions.
+fn clue_rows(riddle: Riddle, line: Line) -> List<Row> {
   (family, clue) = (riddle.family, riddle.clues[line])
   var rows = List<Row>()
   add_row(edit rows, "Clue {line + 1}{time_hint(family, clue)}", translation(family, clue))
 
   (left, right) = equations.sides(clue)
   reason = if clue is :compare(_, :fraction(parts), _) { "Multiply by {parts}" } else { "Simplify" }
-  add_row(edit rows, reason, both_sides(family, Equation { left, right }))
-  if method == :elimination {
-    equation =
-      collected(riddle.elimination_steps[line].equation, person => variable(family, person))
-    add_row(edit rows, "Collect terms", equation)
-  }
-
-  number_last(edit rows, line)
+  add_row(edit rows, reason, both_sides(family, left, right))
   rows
 }
 
@@ -156,11 +164,15 @@ fn put_ages_reason(family: Family, known: [Person], line: Line) -> Text {
   "Put {english.listed(values)} in {label(line)}"
 }
 
-fn elimination_row(riddle: Riddle, line: Line) -> Row {
+fn rows_for_step(riddle: Riddle, line: Line) -> List<Row> {
   (family, step) = (riddle.family, riddle.elimination_steps[line])
-  var equation = collected(step.equation, person => variable(family, person))
+  equation = collected(step.equation, person => variable(family, person))
   reason = match step.reason {
-    :given => "Clue {line + 1}"
+    :given => {
+      var rows = clue_rows(riddle, line)
+      add_row(edit rows, "Collect terms", equation)
+      return rows
+    }
     :multiply(source, factor) => "Multiply {label(source)} by {factor}"
     :divide(source, divisor) => "Divide {label(source)} by {divisor}"
     :add(first, second) => "Add {label(first)} and {label(second)}"
@@ -172,12 +184,16 @@ fn elimination_row(riddle: Riddle, line: Line) -> Row {
         if known.has(person) { "{family.ages[person]}" } else { variable(family, person) }
       })
 
-      equation = "{filled_in}, so {equation}"
-      put_ages_reason(family, known, source)
+      return [Row { reason: put_ages_reason(family, known, source), lead_in: filled_in, equation }]
     }
   }
 
-  Row { reason, equation, label: label(line) }
+  [Row { reason, equation }]
+}
+
+// Returns the rows of each step.
+fn elimination_rows(riddle: Riddle) -> List<List<Row>> {
+  List.filled_by(riddle.elimination_steps.size, line => rows_for_step(riddle, line))
 }
 
 // Copies one side of a printed equation, with `value` in place of the letter.
@@ -190,92 +206,113 @@ fn side_with(side: Str, letter: Str, value: Str) -> Text {
   "{before[..start]}{product(factor, value)}{after}"
 }
 
-// Returns what a numbered equation says, with its terms in the order that they were printed in.
-fn printed_sides(rows: [Row], line: Line) -> (Text, Text) {
-  row = rows.first_where(row => row.label == label(line)) else panic("no row has that number")
-  (first, conclusion) = row.equation.cut_text(", so ")
-  (left, some(right)) = (conclusion else first).cut_text(" = ") else panic("no equals sign")
-  (left, right)
+// Returns the equation that an earlier step came to. It has to be copied from there, since the
+// step's own `Equation` doesn't know what order its terms were printed in.
+fn printed(earlier: [List<Row>], line: Line) -> read Sides {
+  rows = earlier[line]
+  rows[rows.size - 1].equation
 }
 
-fn solve_row(family: Family, rows: [Row], choice: Choice, divisor: Int, solved: Equation) -> Row {
+fn solve_row(
+  family: Family,
+  earlier: [List<Row>],
+  choice: Choice,
+  divisor: Int,
+  solved: Equation,
+) -> Row {
   letter = variable(family, choice.person)
+  reason = "Solve {label(choice.line)} for {letter}"
   (numerator, denominator) = (expression(family, solved.right), solved.left.terms[choice.person])
-  var equation = if denominator == 1 {
-    "{letter} = {numerator}"
-  } else {
-    "{letter} = {bracketed(numerator)}/{denominator}"
-  }
+  value = if denominator == 1 { numerator } else { "{bracketed(numerator)}/{denominator}" }
+  equation = Sides { left: letter, right: value }
 
-  (left, right) = printed_sides(rows, choice.line)
-  undivided = both_sides(family, solved.times(divisor))
-  if undivided != equation and not repeats(undivided, "{left} = {right}") {
-    equation = "{undivided}, so {equation}"
-  }
-
-  Row { reason: "Solve {label(choice.line)} for {letter}", equation }
+  undivided = both_sides(family, solved.left.times(divisor), solved.right.times(divisor))
+  is_new = undivided != equation and not undivided.repeats(printed(earlier, choice.line))
+  Row { reason, lead_in: if is_new { undivided } else { none }, equation }
 }
 
-fn put_row(rows: [Row], solved: Line, line: Line) -> Row {
-  (letter, value) = printed_sides(rows, solved)
-  (left, right) = printed_sides(rows, line)
+fn put_row(earlier: [List<Row>], solved: Line, line: Line) -> Row {
+  Sides { left: letter, right: value } = printed(earlier, solved)
+  Sides { left, right } = printed(earlier, line)
   what = if value.to_int() is none { label(solved) } else { "{letter} = {value}" }
   Row {
     reason: "Put {what} in {label(line)}",
-    equation: "{side_with(left, letter, value)} = {side_with(right, letter, value)}",
+    equation: Sides {
+      left: side_with(left, letter, value),
+      right: side_with(right, letter, value),
+    },
   }
 }
 
-fn put_ages_row(family: Family, rows: [Row], line: Line, known: [Person], age: Equation) -> Row {
-  (letter, right) = printed_sides(rows, line)
-  var filled_in = right
+fn put_ages_row(
+  family: Family,
+  earlier: [List<Row>],
+  line: Line,
+  known: [Person],
+  age: Equation,
+) -> Row {
+  var filled_in = copy printed(earlier, line)
   for person in known {
-    filled_in = side_with(filled_in, variable(family, person), "{family.ages[person]}")
+    filled_in.right = side_with(filled_in.right, variable(family, person), "{family.ages[person]}")
   }
 
   Row {
     reason: put_ages_reason(family, known, line),
-    equation: "{letter} = {filled_in}, so {both_sides(family, age)}",
+    lead_in: filled_in,
+    equation: both_sides(family, age.left, age.right),
   }
 }
 
-fn substitution_rows(riddle: Riddle) -> List<Row> {
+// Returns the rows of each step.
+fn substitution_rows(riddle: Riddle) -> List<List<Row>> {
   (family, steps) = (riddle.family, substitution.solve(riddle))
-  var rows = List<Row>(), given_count = 0
+  var written = List<List<Row>>()
   for line, step in steps {
-    match step.reason {
-      :given => {
-        rows.append(clue_rows(riddle, line, :substitution))
-        given_count = rows.size
-      }
-      :solve(choice, divisor) => rows.push(solve_row(family, rows, choice, divisor, step.equation))
+    rows: List<Row> = match step.reason {
+      :given => clue_rows(riddle, line)
+      :solve(choice, divisor) => [solve_row(family, written, choice, divisor, step.equation)]
       :put(solved, target, factor) => {
-        rows.push(put_row(rows, solved.line, target))
+        var put: List<Row> = [put_row(written, solved.line, target)]
         reason = if factor == 1 { "Simplify" } else { "Multiply by {factor}" }
-        add_row(edit rows, reason, both_sides(family, step.equation))
+        add_row(edit put, reason, both_sides(family, step.equation.left, step.equation.right))
+        put
       }
       :put_ages(solved) => {
         known = steps[solved.line].equation.right.unknowns()
-        rows.push(put_ages_row(family, rows, solved.line, known, step.equation))
+        [put_ages_row(family, written, solved.line, known, step.equation)]
       }
     }
 
-    number_last(edit rows, line)
+    written.push(rows)
   }
 
-  rows.split_off(given_count)
+  written
 }
 
-// Returns the steps that come after the clues' own equations.
-pub fn solution_rows(riddle: Riddle, method: Method) -> List<Row> {
-  first = riddle.clues.size
-  match method {
-    :elimination => List.filled_by(
-      riddle.elimination_steps.size - first,
-      at => elimination_row(riddle, first + at),
-    )
+// By either method, each step has one or more rows, and the last of them gets its number.
+pub fn KeyRows.of(riddle: Riddle, method: Method) -> KeyRows {
+  steps = match method {
+    :elimination => elimination_rows(riddle)
     :substitution => substitution_rows(riddle)
   }
+
+  var key = KeyRows { clues: [], solution: [] }
+  for line, step in take steps {
+    var rows = step
+    last = rows.size - 1
+    rows[last].label = label(line)
+    if line < riddle.clues.size { key.clues.push(rows) } else { key.solution.append(rows) }
+  }
+
+  key
+}
+
+// Returns every row, in order.
+pub fn KeyRows.all(take self) -> List<Row> {
+  var rows = List<Row>()
+  for clue in take @clues { rows.append(clue) }
+  rows.append(take @solution)
+  rows
 }
 
 pub fn definitions(family: Family) -> Text {

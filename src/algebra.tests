@@ -1,9 +1,8 @@
 import ./samples { at, family_aged, maya, tom }
 
 fn all_rows(riddle: Riddle, method: Method) -> List<Text> {
-  rows = List.filled_by(riddle.clues.size, line => clue_rows(riddle, line, method)).join([])
-    + solution_rows(riddle, method)
-  rows.map(row => copy "{row.reason} | {row.equation} {row.label}".trim())
+  rows = KeyRows.of(riddle, method).all()
+  rows.map(row => copy "{row.reason} | {row.algebra()} {row.label}".trim())
 }
 
 test "a whole solution" {
@@ -33,8 +32,8 @@ test "a clue that's already simple has one row" {
     :compare(at(maya), :times(2), at(tom, :ahead(6))),
   ])
 
-  expect clue_rows(riddle, 0, each(Method.all))
-    == [Row { reason: "Clue 1", equation: "M + T = 54", label: "(1)" }]
+  expect KeyRows.of(riddle, each(Method.all)).clues[0]
+    == [Row { reason: "Clue 1", equation: Sides { left: "M + T", right: "54" }, label: "(1)" }]
 }
 
 test "a substitution copies an equation in the order that it was printed in" {

@@ -1,5 +1,5 @@
 // Writes a worksheet as text, for a terminal or to paste elsewhere.
-import ./algebra { Method }
+import ./algebra { KeyRows, Method }
 import ./english
 import ./follow_ups { FollowUp, YearsAgo }
 import ./riddles { Riddle }
@@ -25,13 +25,10 @@ fn key_lines(riddle: Riddle, ago: YearsAgo?, method: Method) -> List<Text> {
     answers.push(english.follow_up_answer(riddle.family, follow_up))
   }
 
-  var rows = List<algebra.Row>()
-  for line in 0..riddle.clues.size { rows.append(algebra.clue_rows(riddle, line, method)) }
-  rows.append(algebra.solution_rows(riddle, method))
-
+  rows = KeyRows.of(riddle, method).all()
   width = rows.map(row => row.reason.char_count()).max() else 0
   working =
-    rows.map(row => "  {row.reason.pad_end(width)}  {row.label.pad_start(4)} {row.equation}")
+    rows.map(row => "  {row.reason.pad_end(width)}  {row.label.pad_start(4)} {row.algebra()}")
   answers + [algebra.definitions(riddle.family)] + working
 }
 

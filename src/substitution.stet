@@ -126,10 +126,6 @@ type Working { ages: Ages, size: Size, steps: List<Step> }
   claim @size <= @steps.size and reasons_are_right(@steps, @size)
   claim every step in @steps { fits(step.equation, @ages, @size) }
 
-pub fn Equation.times(self, factor: Int) -> Equation {
-  Equation { left: @left.times(factor), right: @right.times(factor) }
-}
-
 fn Equation.net(self) -> Linear { @left.minus(@right) }
 
 fn Equation.shows(self, person: Person) -> Bool {

@@ -1,6 +1,6 @@
 // Lays out a worksheet for printing. The key begins on a page of its own.
 import markup
-import ./algebra { Method, Row }
+import ./algebra { KeyRows, Method, Row }
 import ./drawing { Block, px }
 import ./english
 import ./families { Family }
@@ -71,10 +71,11 @@ fn rows_block(family: Family, rows: [Row]) -> Block {
 
     // The few equations that are too wide for their column start further left. They come from
     // putting one equation in another, so their reasons are short.
-    x = min(328.0, drawing.width - drawing.text_width(row.equation, :math))
+    equation = row.algebra()
+    x = min(328.0, drawing.width - drawing.text_width(equation, :math))
     block.text(20.0, y, row.reason, :caption)
     block.text(x - 10.0, y, row.label, :note, :end)
-    block.marked_text(x, y, colored(family, row.equation), :math)
+    block.marked_text(x, y, colored(family, equation), :math)
   }
 
   block.height += 3.0
@@ -102,13 +103,12 @@ fn key_blocks(number: Int, riddle: Riddle, ago: YearsAgo?, method: Method) -> Li
 
   answer.append(timeline.draw(riddle))
 
+  rows = KeyRows.of(riddle, method)
   var equations = subheading("Equations.", algebra.definitions(family))
-  for line in 0..riddle.clues.size {
-    equations.append(rows_block(family, algebra.clue_rows(riddle, line, method)))
-  }
+  for clue in rows.clues { equations.append(rows_block(family, clue)) }
 
   var solution = subheading(solution_heading(method))
-  solution.append(rows_block(family, algebra.solution_rows(riddle, method)))
+  solution.append(rows_block(family, rows.solution))
   solution.height += 10.0
   solution.line((0.0, solution.height - 3.0), (drawing.width, solution.height - 3.0), :rule)
   [answer, equations, solution]

@@ -1,4 +1,5 @@
 import random
+import ./algebra { Sides }
 import ./maker
 import ./paper
 import ./samples
@@ -27,10 +28,11 @@ test "the riddles' pages give nothing away" {
 }
 
 test "a wide row moves left, to stay inside the margin and clear of its reason" {
-  wide = "40 + 12((1032 − 13T − 11E)/12) − 2E = T + 14((1032 − 13T − 11E)/12) − 3E"
+  (left, right) = ("40 + 12((1032 − 13T − 11E)/12) − 2E", "T + 14((1032 − 13T − 11E)/12) − 3E")
+  wide = "{left} = {right}"
   rows = [
-    Row { reason: "Put (10) in (11)", equation: wide, label: "(12)" },
-    Row { reason: "Solve (12) for T", equation: "T = 14", label: "(13)" },
+    Row { reason: "Put (10) in (11)", equation: Sides { left, right }, label: "(12)" },
+    Row { reason: "Solve (12) for T", equation: Sides { left: "T", right: "14" }, label: "(13)" },
   ]
 
   body = rows_block(samples.family_aged([14, 40, 9, 0]), rows)
