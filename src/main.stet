@@ -1,7 +1,7 @@
 import cli
 import io
-import ./algebra { Method }
 import ./follow_ups { YearsAgo }
+import ./key_rows { Method }
 import ./maker { Level }
 import ./plain_text
 import ./svg_sheet

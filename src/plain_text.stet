@@ -1,7 +1,8 @@
 // Writes a worksheet as text, for a terminal or to paste elsewhere.
-import ./algebra { KeyRows, Method }
+import ./algebra
 import ./english
 import ./follow_ups { FollowUp, YearsAgo }
+import ./key_rows { KeyRows, Method }
 import ./riddles { Riddle }
 import ./worksheets { Part, Worksheet }
 

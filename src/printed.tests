@@ -1,5 +1,5 @@
 // Checks what's printed, in both formats, going only by what a student or a tutor would see.
-import ./algebra { Method }
+import ./key_rows { Method }
 import ./maker { Level }
 import ./paper { Line }
 import ./plain_text

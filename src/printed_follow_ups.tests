@@ -1,7 +1,7 @@
 // Checks the printed follow-ups, by comparing each sheet with the same one without --ago. What they
 // should say is worked out from that sheet's printed answers, with none of the program's code.
-import ./algebra { Method }
 import ./follow_ups { YearsAgo }
+import ./key_rows { Method }
 import ./maker { Level }
 import ./paper { Line }
 import ./plain_text

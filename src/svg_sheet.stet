@@ -1,12 +1,14 @@
 // Lays out a worksheet for printing. The key begins on a page of its own.
 import markup
-import ./algebra { KeyRows, Method, Row }
+import ./algebra
 import ./drawing { Block, px }
 import ./english
 import ./families { Family }
 import ./follow_ups { FollowUp, YearsAgo }
+import ./key_rows { KeyRows, Method }
 import ./pages { Page }
 import ./riddles { Riddle }
+import ./rows { Row }
 import ./timeline
 import ./worksheets { Part, Worksheet }
 

@@ -1,3 +1,4 @@
+import ./algebra { Sides, definitions }
 import ./samples { at, family_aged, maya, tom }
 
 fn all_rows(riddle: Riddle, method: Method) -> List<Text> {
@@ -50,16 +51,4 @@ test "a substitution copies an equation in the order that it was printed in" {
     "Solve (3) for T | T = 14 (4)",
     "Put T = 14 in (2) | M = 3 × 14, so M = 42 (5)",
   ]
-}
-
-test side_with {
-  "R", "R", "V + 1"           => "V + 1"
-  "S + 8", "R", "V + 1"       => "S + 8"
-  "60 − R", "R", "V + 1"      => "60 − (V + 1)"
-  "60 − R", "R", "3V"         => "60 − 3V"
-  "12R − 16", "R", "V − 1"    => "12(V − 1) − 16"
-  "6R − 6", "R", "8"          => "6 × 8 − 6"
-  "2R + C", "R", "5C/8"       => "2 × 5C/8 + C"
-  "8 − 2R", "R", "(7 − 3D)/4" => "8 − 2((7 − 3D)/4)"
-  "(3R − 7)/4", "R", "9"      => "(3 × 9 − 7)/4"
 }
