@@ -11,11 +11,6 @@ pub table Gender | subject: Str | possessive: Str {
 // What someone is to the family's first member, who is the child.
 pub type Role = child | sibling | parent | parents_sibling | grandparent
 
-// Whether the words alone say so. A grandparent needn't be on this parent's side of the family.
-pub fn Role.descends_from(self, other: Role) -> Bool {
-  self is :child | :sibling and other is :parent | :grandparent
-}
-
 pub data Member { name: Text, gender: Gender, role: Role }
 
 pub type FamilySize = Int where 2 <= it <= max_people

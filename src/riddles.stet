@@ -1,9 +1,10 @@
 // A riddle that keeps the rules. The only way to get one is `Riddle.of`, which checks them all.
 import ./elimination { Step }
-import ./equations { Linear }
+import ./equations
 import ./families { Family, Member }
+import ./second_answers
 import ./statements {
-  Ages, Person, Statement, everyone_is_born, is_true, max_people, names_only, tenses_agree,
+  Ages, Statement, everyone_is_born, is_true, max_people, names_only, tenses_agree,
 }
 
 pub type Flaw =
@@ -52,7 +53,7 @@ spec fn grandparents_fit(members: [Member], ages: Ages) -> Bool {
 }
 
 // Whether `rival` would be a second answer if one clue were left out.
-spec fn needs_clue(clues: [Statement], left_out: Int, rival: Ages, members: [Member]) -> Bool {
+pub spec fn needs_clue(clues: [Statement], left_out: Int, rival: Ages, members: [Member]) -> Bool {
   could_be_ages_of(members, rival) and every at, clue in clues {
     if at == left_out { not is_true(clue, rival) } else { allows(clue, rival) }
   }
@@ -108,80 +109,13 @@ pub type Riddle {
     any step in @elimination_steps { elimination.states_age(step.equation, person) }
   }
 
-fn flaw_in(clue: Statement, ages: Ages) -> Flaw? {
+pub fn flaw_in(clue: Statement, ages: Ages) -> Flaw? {
   claim (result is none) == allows(clue, ages)
 
   if not clue.holds(ages) { return :untrue }
   if not clue.respects_births(ages) { return :before_birth }
   if not clue.has_right_tenses(ages) { return :wrong_tense }
   none
-}
-
-// The determinant of the square matrix that these rows have in these columns.
-fn determinant(rows: [Linear], columns: [Int]) -> Int {
-  if rows.is_empty() { return 1 }
-  columns.sum(column => rows[0].terms[column] * cofactor(rows[1..], columns, column))
-}
-
-fn cofactor(rows: [Linear], columns: [Int], column: Int) -> Int {
-  sign = if columns.count(other => other < column) % 2 == 0 { 1 } else { -1 }
-  sign * determinant(rows, columns.filter(other => other != column))
-}
-
-// With one equation too few, the whole solutions are evenly spaced along a line. Returns the two
-// that are next to `ages`. Births, tenses, kinship and being positive each hold on an unbroken
-// stretch of that line, so if neither of the two keeps them all, none further away does. That goes
-// for being older than one of two parents too, since an invented grandparent is older than both:
-// once both have caught up, they stay ahead.
-fn neighbors(rows: [Linear], ages: Ages) -> List<Ages> {
-  columns = List.filled_by(rows.size + 1, column => column)
-  direction = columns.map(column => cofactor(rows, columns, column))
-  var divisor = 0
-  for change in direction { divisor = divisor.gcd(change) }
-  if divisor == 0 { return [] }
-
-  [1, -1].map(sign => {
-    var moved = ages
-    for person, change in direction { moved[person] += sign * change / divisor }
-    moved
-  })
-}
-
-// This is false unless the family has both parents.
-fn is_older_than_neither_parent(person: Person, ages: Ages, family: Family) -> Bool {
-  for one, parent in family.members {
-    for other, spouse in family.members[..one] {
-      if parent.role == :parent
-          and spouse.role == :parent
-          and ages[person] <= min(ages[one], ages[other]) {
-        return true
-      }
-    }
-  }
-
-  false
-}
-
-fn is_rival(clues: [Statement], left_out: Int, ages: Ages, family: Family) -> Bool {
-  claim if result { needs_clue(clues, left_out, ages, family.members) }
-
-  for person, member in family.members {
-    if ages[person] < 1 { return false }
-    if member.role == :grandparent and is_older_than_neither_parent(person, ages, family) {
-      return false
-    }
-
-    for other, relative in family.members {
-      if member.role.descends_from(relative.role) and ages[other] <= ages[person] { return false }
-    }
-  }
-
-  for at, clue in clues {
-    fits = if at == left_out { not clue.holds(ages) } else { flaw_in(clue, ages) is none }
-    if not fits { return false }
-  }
-
-  true
 }
 
 pub fn Riddle.of(family: Family, clues: [Statement]) -> Riddle {
@@ -204,9 +138,7 @@ pub fn Riddle.of(family: Family, clues: [Statement]) -> Riddle {
 
   var rivals = List<Ages>()
   for left_out in 0..size {
-    candidates = neighbors(givens[..left_out] + givens[left_out + 1..], family.ages)
-    rival = candidates.first_where(ages => is_rival(clues, left_out, ages, family))
-      else fail Flaw.redundant
+    rival = second_answers.find(family, clues, givens, left_out) else fail Flaw.redundant
     rivals.push(rival)
   }
 

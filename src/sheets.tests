@@ -1,5 +1,6 @@
 // Compares the command's whole output with the sheets in sheets/. Tutors remake keys from the
-// footer, so if one of these changes, so may a sheet that has already been handed out.
+// footer, so if one of these changes, so may a sheet that has already been handed out. The
+// sheets that show when a clue is needed are compared in second_answers.tests.
 import server/scenarios { CommandResult, run_command }
 import ./main { with_tool }
 
@@ -132,41 +133,4 @@ test "a follow-up leaves out whoever wasn't born yet" with scenarios {
     expect text.contains("How old are they now?\n\nRiddle 3\n")
     expect text.contains("Adam is 8 and Ravi is 4.\nLet A and R ")
   })
-}
-
-test "no clue is printed just to rule out a grandparent older than neither parent" with scenarios {
-  with_tool(() => {
-    (seed, needless) = each(
-      // This only rules out such ages as a mother of 62, a father of 60 and a grandmother of 43.
-      (1833, "Sofia is two years younger than Diego will be when Ben is twice as old as she"),
-      // This only rules out a father of 30, a mother of 25 and a grandfather of 25.
-      (63853, "Nadia is half as old as she will be in ten years."),
-    )
-
-    text = run_command("--seed {seed} --count 1 --level hard --format text").stdout
-    expect text.contains("Riddle 1\n") and not text.contains(needless)
-  })
-}
-
-test "a riddle stays if a second answer has a grandmother older than just one parent"
-    with scenarios {
-  expect_sheet(
-    "grandmother_older_than_one_parent.txt",
-    "--seed 287272 --count 1 --level hard --format text",
-  )
-}
-
-test "a riddle stays if a second answer has a grandmother no older than the only parent"
-    with scenarios {
-  expect_sheet(
-    "grandmother_with_only_parent.txt",
-    "--seed 1500 --count 1 --level hard --format text",
-  )
-}
-
-test "a riddle with both parents and no grandparent stays" with scenarios {
-  expect_sheet(
-    "parents_with_no_grandparent.txt",
-    "--seed 33898 --count 1 --level hard --format text",
-  )
 }
