@@ -119,11 +119,11 @@ test "each printed riddle has one answer, and needs all of its clues" (
   level: Level?,
 ) {
   sheet = worksheets.make(Recipe { seed, count, level })
-  questions = svg_questions(svg_sheet.render(sheet, :riddles))
-  expect text_questions(plain_text.render(sheet, :riddles)) == questions
+  questions = svg_questions(svg_sheet.render(sheet, :riddles, :elimination))
+  expect text_questions(plain_text.render(sheet, :riddles, :elimination)) == questions
   expect questions.size == count
   for at, question in questions {
-    family = sheet.riddles[at].family
+    family = sheet.exercises[at].riddle.family
     expect question.solve() == family.ages[..family.members.size]
     expect question.clues.all(clue => clue.lower_ascii().count("when") <= 1)
   }
@@ -132,7 +132,7 @@ test "each printed riddle has one answer, and needs all of its clues" (
 // A clue that's needless by a narrow margin is rare, so it takes many riddles to meet one.
 test "a long sheet of hard riddles needs all of its clues" {
   sheet = worksheets.make(Recipe { seed: 1, count: 2000, level: :hard })
-  questions = text_questions(plain_text.render(sheet, :riddles))
+  questions = text_questions(plain_text.render(sheet, :riddles, :elimination))
   expect questions.size == 2000
   for question in questions { _ = question.solve() }
 }
@@ -143,18 +143,18 @@ test "each printed key has the student's answer, and every step that leads to it
   level: Level?,
 ) {
   sheet = worksheets.make(Recipe { seed, count, level })
-  lines = svg_key_lines(svg_sheet.render(sheet, :key))
+  lines = svg_key_lines(svg_sheet.render(sheet, :key, :elimination))
   keys = List.filled_by(lines.size, at => svg_key(at + 1, lines[at], "Solution."))
-  expect text_keys(plain_text.render(sheet, :key)) == keys
+  expect text_keys(plain_text.render(sheet, :key, :elimination)) == keys
   expect keys.size == count
-  for at, question in svg_questions(svg_sheet.render(sheet, :riddles)) {
+  for at, question in svg_questions(svg_sheet.render(sheet, :riddles, :elimination)) {
     tutor.check(question, keys[at])
   }
 }
 
 // Returns the keys by substitution, once they've been compared with the ones worked by hand.
 fn checked_substitution_keys(sheet: Worksheet) -> List<Key> {
-  questions = text_questions(plain_text.render(sheet, :riddles))
+  questions = text_questions(plain_text.render(sheet, :riddles, :elimination))
   by_elimination = text_keys(plain_text.render(sheet, :key, :elimination))
   keys = text_keys(plain_text.render(sheet, :key, :substitution))
   expect keys.size == sheet.recipe.count
@@ -207,8 +207,8 @@ test "the riddles, answers and bars are the same by either method" (
 
 test "the bars under each sentence show what it says" (seed: u64, count: Count, level: Level?) {
   sheet = worksheets.make(Recipe { seed, count, level })
-  questions = svg_questions(svg_sheet.render(sheet, :riddles))
-  keys = svg_key_lines(svg_sheet.render(sheet, :key))
+  questions = svg_questions(svg_sheet.render(sheet, :riddles, :elimination))
+  keys = svg_key_lines(svg_sheet.render(sheet, :key, :elimination))
   expect keys.size == count
   for at, lines in keys { ruler.check(questions[at], lines[1..algebra_start(lines)]) }
 }

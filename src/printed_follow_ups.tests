@@ -59,7 +59,9 @@ fn written_below(lines: [Text], answers: [Text], years: Int) -> List<Text?> {
 }
 
 fn printed_answers(recipe: Recipe) -> List<Text> {
-  paragraphs = plain_text.render(worksheets.make(recipe), :key).split_text("\n\n").map(p => "{p}")
+  paragraphs = plain_text.render(worksheets.make(recipe), :key, :elimination)
+    .split_text("\n\n")
+    .map(p => "{p}")
   paragraphs[1..paragraphs.size - 1].map(paragraph => "{paragraph.lines()[1]}")
 }
 

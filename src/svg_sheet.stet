@@ -4,18 +4,17 @@ import ./algebra
 import ./drawing { Block, px }
 import ./english
 import ./families { Family }
-import ./follow_ups { FollowUp, YearsAgo }
 import ./key_rows { KeyRows, Method }
 import ./pages { Page }
-import ./riddles { Riddle }
 import ./rows { Row }
 import ./timeline
-import ./worksheets { Part, Worksheet }
+import ./worksheets { Exercise, Part, Worksheet }
 
 const riddles_per_page = 3.0
 
 // Has a blank for each age, and room below for the student's working.
-fn riddle_block(number: Int, riddle: Riddle, ago: YearsAgo?) -> Block {
+fn riddle_block(number: Int, exercise: Exercise) -> Block {
+  riddle = exercise.riddle
   var block = Block { height: 6.0 }
   block.paragraph("Riddle {number}", :heading)
   block.paragraph(english.introduction(riddle.family), :body)
@@ -25,11 +24,7 @@ fn riddle_block(number: Int, riddle: Riddle, ago: YearsAgo?) -> Block {
   }
 
   block.height += 4.0
-  block.paragraph(english.question, :body)
-  if FollowUp.of(riddle.family, ago) is some(follow_up) {
-    block.paragraph(english.follow_up_question(riddle.family, follow_up), :body)
-  }
-
+  for question in exercise.questions { block.paragraph(question.asked, :body) }
   block.height = max(block.height + 60.0, pages.body_height / riddles_per_page)
 
   y = block.height - 20.0
@@ -95,14 +90,11 @@ table solution_heading(method: Method) -> Str {
   :substitution => "Solution by substitution."
 }
 
-fn key_blocks(number: Int, riddle: Riddle, ago: YearsAgo?, method: Method) -> List<Block> {
-  family = riddle.family
+fn key_blocks(number: Int, exercise: Exercise, method: Method) -> List<Block> {
+  (riddle, family) = (exercise.riddle, exercise.riddle.family)
   var answer = Block { height: 4.0 }
-  answer.paragraph("Riddle {number}: {english.answer(family)}", :heading)
-  if FollowUp.of(family, ago) is some(follow_up) {
-    answer.paragraph(english.follow_up_answer(family, follow_up), :body)
-  }
-
+  answer.paragraph("Riddle {number}: {exercise.questions[0].answer}", :heading)
+  for question in exercise.questions[1..] { answer.paragraph(question.answer, :body) }
   answer.append(timeline.draw(riddle))
 
   rows = KeyRows.of(riddle, method)
@@ -116,10 +108,9 @@ fn key_blocks(number: Int, riddle: Riddle, ago: YearsAgo?, method: Method) -> Li
   [answer, equations, solution]
 }
 
-pub fn render(sheet: Worksheet, part: Part, method: Method = :elimination) -> Text {
+pub fn render(sheet: Worksheet, part: Part, method: Method) -> Text {
   var all = List<Page>()
-  count = sheet.riddles.size
-  ago = sheet.recipe.ago
+  count = sheet.exercises.size
   if part.has_riddles {
     blank = Page {
       title: worksheets.title,
@@ -128,13 +119,13 @@ pub fn render(sheet: Worksheet, part: Part, method: Method = :elimination) -> Te
     }
 
     groups: List<List<Block>> =
-      List.filled_by(count, at => [riddle_block(at + 1, sheet.riddles[at], ago)])
+      List.filled_by(count, at => [riddle_block(at + 1, sheet.exercises[at])])
     all.append(pages.flow(blank, groups))
   }
 
   if part.has_key {
     blank = Page { title: worksheets.title, subtitle: timeline.legend, aside: "Answer key" }
-    groups = List.filled_by(count, at => key_blocks(at + 1, sheet.riddles[at], ago, method))
+    groups = List.filled_by(count, at => key_blocks(at + 1, sheet.exercises[at], method))
     all.append(pages.flow(blank, groups))
   }
 

@@ -1,7 +1,9 @@
 import random
 import ./algebra { Sides }
+import ./follow_ups { FollowUp, YearsAgo }
 import ./maker
 import ./paper
+import ./questions
 import ./samples
 
 test "each riddle takes a third of a page, and each block of its key fits on one" (
@@ -12,17 +14,18 @@ test "each riddle takes a third of a page, and each block of its key fits on one
 ) {
   var rng = random.new(seed)
   riddle = maker.make(edit rng, level)
-  expect riddle_block(1, riddle, ago).height == 320.0
-  expect key_blocks(1, riddle, ago, method).all(block => block.height <= pages.body_height)
+  exercise = Exercise { riddle, questions: questions.about(riddle.family, ago) }
+  expect riddle_block(1, exercise).height == 320.0
+  expect key_blocks(1, exercise, method).all(block => block.height <= pages.body_height)
 }
 
 test "the riddles' pages give nothing away" {
   sheet = worksheets.make(worksheets.Recipe { seed: 5, count: 4, level: none })
-  riddles = render(sheet, :riddles)
-  key = render(sheet, :key)
+  riddles = render(sheet, :riddles, :elimination)
+  key = render(sheet, :key, :elimination)
   expect riddles.contains("Page 2 of 2") and not riddles.contains("Solution")
-  for riddle in sheet.riddles {
-    answer = english.answer(riddle.family)
+  for exercise in sheet.exercises {
+    answer = english.answer(exercise.riddle.family)
     expect key.contains(answer) and not riddles.contains(answer)
   }
 }

@@ -3,6 +3,7 @@ import random
 import ./follow_ups { YearsAgo }
 import ./maker { Level }
 import ./promises { are_of_level, clock_of }
+import ./questions { Question }
 import ./riddles { Riddle }
 
 pub const title = "How Old Are They Now?"
@@ -19,7 +20,9 @@ pub table Part | has_riddles: Bool | has_key: Bool {
 // With no level, the riddles get harder as the sheet goes on. `ago` only adds their follow-ups.
 pub data Recipe { seed: u64, count: Count, level: Level?, ago: YearsAgo? = none }
 
-pub data Worksheet { recipe: Recipe, riddles: List<Riddle> }
+pub data Exercise { riddle: Riddle, questions: List<Question> }
+
+pub data Worksheet { recipe: Recipe, exercises: List<Exercise> }
 
 pub fn Recipe.level_of(self, index: Int) -> Level {
   // A level that's asked for is kept. Otherwise each level has a third of the sheet.
@@ -40,14 +43,18 @@ pub fn Recipe.options(self) -> Text {
 }
 
 pub fn make(recipe: Recipe) -> Worksheet {
-  claim result.recipe == recipe and result.riddles.size == recipe.count
-  claim every index, riddle in result.riddles {
-    are_of_level(riddle.clues.map(clue => clock_of(clue)), recipe.level_of(index))
+  claim result.recipe == recipe and result.exercises.size == recipe.count
+  claim every index, exercise in result.exercises {
+    are_of_level(exercise.riddle.clues.map(clue => clock_of(clue)), recipe.level_of(index))
   }
 
-  var rng = random.new(recipe.seed), riddles = List<Riddle>()
-  for index in 0..recipe.count { riddles.push(maker.make(edit rng, recipe.level_of(index))) }
-  Worksheet { recipe, riddles }
+  var rng = random.new(recipe.seed), exercises = List<Exercise>()
+  for index in 0..recipe.count {
+    riddle = maker.make(edit rng, recipe.level_of(index))
+    exercises.push(Exercise { questions: questions.about(riddle.family, recipe.ago), riddle })
+  }
+
+  Worksheet { recipe, exercises }
 }
 
 test "a mixed sheet gets harder" {
