@@ -53,6 +53,11 @@ fn Calculator.sum(edit self) -> Fraction {
   }
 }
 
+// Gives each letter the age that's in the same position.
+pub fn letter_values(letters: [Char], ages: [Int]) -> Map<Char, Int> {
+  Map.of_pairs(List.filled_by(ages.size, at => (letters[at], ages[at])))
+}
+
 pub fn fraction_of(expression: Str, values: Map<Char, Int>) -> Fraction {
   var calculator = Calculator { chars: expression.replace(" ", "").char_list(), values }
   result = calculator.sum()

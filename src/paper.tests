@@ -21,6 +21,18 @@ pub fn Line.text(self) -> Text {
   @cells.map(cell => cell.text).filter(text => text != "").join(" ")
 }
 
+// A mark, apart from how far its groups have moved it. Its place inside its own group still counts.
+pub data Look { tag: Text, text: Text, attributes: Map<Text, Text> }
+
+// Returns all that's drawn on the line, to compare with a line that's elsewhere on a page.
+pub fn Line.looks(self) -> List<Look> {
+  (@cells + @shapes).map(mark => Look {
+    tag: mark.tag,
+    text: mark.text,
+    attributes: mark.attributes,
+  })
+}
+
 // `header` and `footer` are the text above and below the body.
 pub data Page { header: Text, body: List<Line>, footer: Text }
 

@@ -1,117 +1,17 @@
 // Checks what's printed, in both formats, going only by what a student or a tutor would see.
 import ./key_rows { Method }
 import ./maker { Level }
-import ./paper { Line }
+import ./paper { Look }
 import ./plain_text
+import ./printouts {
+  Count, algebra_start, check_footers, svg_key, svg_key_lines, svg_questions, text_keys,
+  text_questions,
+}
 import ./reworker
 import ./ruler
-import ./student { Question }
 import ./svg_sheet
-import ./tutor { Key, Row }
+import ./tutor { Key }
 import ./worksheets { Part, Recipe, Worksheet }
-
-type Count = Int where 1 <= it <= 4
-
-const instructions = "All ages are whole numbers of years. Count “ago” and “in” from today."
-
-// Returns the riddle, and any words after its question.
-fn read_question(number: Int, lines: [Text]) -> (Question, Text) {
-  expect lines[0] == "Riddle {number}"
-  words = lines[1..].map(line => line.trim()).join(" ")
-  (riddle, some(rest)) = words.cut_text("How old are they now?") else panic("no question")
-  sentences = riddle.split_text(". ").list()
-  var clues = List<Text>()
-  for at in 1..sentences.size - 1 by 2 {
-    expect sentences[at] == "{clues.size + 1}"
-    clues.push("{sentences[at + 1]}.")
-  }
-
-  (Question { introduction: "{sentences[0]}.", clues }, copy rest.trim())
-}
-
-// Starts a new section at each heading, and there has to be one at the top.
-fn sections<T: Copy>(lines: [T], is_heading: fn(T) -> Bool) -> List<List<T>> {
-  var found = List<List<T>>()
-  for line in lines {
-    if is_heading(line) { found.push([]) }
-    found[found.size - 1].push(line)
-  }
-
-  found
-}
-
-fn svg_questions(svg: Str) -> List<Question> {
-  var questions = List<Question>()
-  for page in paper.pages_of(svg) {
-    expect page.header.ends_with(instructions)
-    for lines in sections(page.body.map(line => line.text()), line => line.starts_with("Riddle ")) {
-      (question, blanks) = read_question(questions.size + 1, lines)
-      expect blanks == question.names().join(" ")
-      questions.push(question)
-    }
-  }
-
-  questions
-}
-
-fn text_questions(text: Str) -> List<Question> {
-  paragraphs = text.split_text("\n\n").list()
-  expect paragraphs[0].ends_with(instructions)
-  var questions = List<Question>()
-  for paragraph in paragraphs[1..paragraphs.size - 1] {
-    (question, rest) = read_question(questions.size + 1, paragraph.lines().map(line => "{line}"))
-    expect rest == ""
-    questions.push(question)
-  }
-
-  questions
-}
-
-// Returns the lines of each riddle's key, which may run over a page's end.
-fn svg_key_lines(svg: Str) -> List<List<Line>> {
-  pages = paper.pages_of(svg)
-  expect pages.all(page => page.header.contains("Answer key"))
-  sections(pages.flat_map(page => page.body), line => line.text().starts_with("Riddle "))
-}
-
-// A key has its answer on the first line, then its bars, and then its algebra.
-fn algebra_start(lines: [Line]) -> Size {
-  lines.find_where(line => line.text().starts_with("Equations. ")) else panic("no algebra")
-}
-
-fn svg_key(number: Int, lines: [Line], heading: Str) -> Key {
-  start = algebra_start(lines)
-  expect lines.count(line => line.text() == heading) == 1
-  rows = lines[start + 1..].filter(line => line.text() != heading).map(line => {
-    [reason, label, equation] = line.cells else panic("{line.text()} isn't a row")
-    Row { reason: reason.text, label: label.text, equation: equation.text }
-  })
-
-  Key {
-    answer: lines[0].text().strip_prefix("Riddle {number}: ") else panic("no key {number}"),
-    definitions: lines[start].text().trim_prefix("Equations. "),
-    rows,
-  }
-}
-
-fn text_row(line: Str) -> Row {
-  (reason, some(rest)) = line.trim().cut_text("  ") else panic("{line} isn't a row")
-  (label, some(equation)) = rest.trim().cut(' ') else panic("{line} has no equation")
-  if label.starts_with("(") and label.ends_with(")") { return Row { reason, label, equation } }
-  Row { reason, label: "", equation: rest.trim() }
-}
-
-fn text_keys(text: Str) -> List<Key> {
-  paragraphs = text.split_text("\n\n").list()
-  var keys = List<Key>()
-  for paragraph in paragraphs[1..paragraphs.size - 1] {
-    lines = paragraph.lines()
-    expect lines[0] == "Answer {keys.size + 1}"
-    keys.push(Key { answer: lines[1], definitions: lines[2], rows: lines[3..].map(text_row) })
-  }
-
-  keys
-}
 
 test "each printed riddle has one answer, and needs all of its clues" (
   seed: u64,
@@ -182,13 +82,8 @@ test "a long sheet of hard riddles has the right keys by substitution" {
   _ = checked_substitution_keys(worksheets.make(Recipe { seed: 2, count: 1000, level: :hard }))
 }
 
-// Returns the answer and the bars of each key, apart from how far down the page they are.
-fn answers_and_bars(svg: Str) -> List<List<(Text, Map<Text, Text>)>> {
-  svg_key_lines(svg).flat_map(lines => {
-    lines[..algebra_start(lines)].map(line => {
-      (line.cells + line.shapes).map(mark => (mark.text, mark.attributes))
-    })
-  })
+fn answers_and_bars(svg: Str) -> List<List<Look>> {
+  svg_key_lines(svg).flat_map(lines => lines[..algebra_start(lines)].map(line => line.looks()))
 }
 
 test "the riddles, answers and bars are the same by either method" (
@@ -225,11 +120,9 @@ test "a whole sheet is the riddles' pages and then the key's, each with its foot
     [Part.riddles, Part.key].flat_map(part => paper.pages_of(svg_sheet.render(sheet, part, method)))
   expect whole.size == apart.size
 
-  level_option = level.map(chosen => " --level {chosen.name}") else ""
+  check_footers(whole, Recipe { seed, count, level })
   for at, page in whole {
     expect page.header == apart[at].header and page.body == apart[at].body
-    expect page.footer
-      == "Made with --seed {seed} --count {count}{level_option} Page {at + 1} of {whole.size}"
   }
 
   // In text, the title and the last line aren't repeated.

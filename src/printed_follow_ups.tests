@@ -3,12 +3,12 @@
 import ./follow_ups { YearsAgo }
 import ./key_rows { Method }
 import ./maker { Level }
-import ./paper { Line }
+import ./paper { Line, Look }
 import ./plain_text
+import ./printouts { Count, check_footers, text_keys }
 import ./svg_sheet
+import ./tutor { listed }
 import ./worksheets { Part, Recipe }
-
-type Count = Int where 1 <= it <= 4
 
 const question = "How old are they now?"
 
@@ -16,14 +16,6 @@ const periods: List<Text> = [
   "One year", "Two years", "Three years", "Four years", "Five years", "Six years", "Seven years",
   "Eight years", "Nine years", "Ten years",
 ]
-
-fn listed(items: [Text]) -> Text {
-  match items {
-    [only] => only
-    [first, second] => "{first} and {second}"
-    else => "{items[0]}, {listed(items[1..])}"
-  }
-}
 
 // Returns the question and its answer, given today's, such as "Ben is 18 and Tara is 47."
 fn follow_up_by_hand(today: Str, years: Int) -> (Text, Text)? {
@@ -58,11 +50,8 @@ fn written_below(lines: [Text], answers: [Text], years: Int) -> List<Text?> {
   below
 }
 
-fn printed_answers(recipe: Recipe) -> List<Text> {
-  paragraphs = plain_text.render(worksheets.make(recipe), :key, :elimination)
-    .split_text("\n\n")
-    .map(p => "{p}")
-  paragraphs[1..paragraphs.size - 1].map(paragraph => "{paragraph.lines()[1]}")
+fn todays_answers(recipe: Recipe) -> List<Text> {
+  text_keys(plain_text.render(worksheets.make(recipe), :key, :elimination)).map(key => key.answer)
 }
 
 test "in text, --ago adds just the follow-ups, their answers and the footer's option" (
@@ -77,7 +66,7 @@ test "in text, --ago adds just the follow-ups, their answers and the footer's op
   lines: List<Text> =
     plain_text.render(worksheets.make(recipe), part, method).lines().map(line => "{line}")
   var expected = List<Text>()
-  for at, added in written_below(lines, printed_answers(recipe), years) {
+  for at, added in written_below(lines, todays_answers(recipe), years) {
     expected.push(lines[at])
     if added is some(line) { expected.push(line) }
   }
@@ -86,13 +75,20 @@ test "in text, --ago adds just the follow-ups, their answers and the footer's op
     == "{expected.join("\n")} --ago {years}\n"
 }
 
-// Returns all that's drawn on a line, apart from how far down the page it is.
-fn look_of(line: Line) -> List<(Text, Text, Map<Text, Text>)> {
-  (line.cells + line.shapes).map(mark => {
-    var attributes = mark.attributes
-    attributes.retain((name, _) => name is not "y" | "y1" | "y2" | "cy")
-    (mark.tag, mark.text, attributes)
-  })
+// Heights are left out, since a sheet without --ago doesn't say how far down an added line goes.
+fn looks_at_any_height(line: Line) -> List<Look> {
+  var looks = line.looks()
+  for edit look in looks {
+    look.attributes.retain((name, _) => name is not "y" | "y1" | "y2" | "cy")
+  }
+
+  looks
+}
+
+fn in_body_type(text: Str) -> List<Look> {
+  attributes: Map<Text, Text> =
+    Map.of_pairs([("x", "0"), ("class", "body"), ("text-anchor", "start")])
+  [Look { tag: "text", text, attributes }]
 }
 
 test "in the SVG, --ago adds the same lines, in the type of the first question" (
@@ -106,22 +102,16 @@ test "in the SVG, --ago adds the same lines, in the type of the first question" 
   recipe = Recipe { seed, count, level }
   lines = paper.pages_of(svg_sheet.render(worksheets.make(recipe), part, method))
     .flat_map(page => page.body)
-  body_type: Map<Text, Text> =
-    Map.of_pairs([("x", "0"), ("class", "body"), ("text-anchor", "start")])
-  var expected = List<List<(Text, Text, Map<Text, Text>)>>()
-  for at, added in written_below(lines.map(line => line.text()), printed_answers(recipe), years) {
-    expected.push(look_of(lines[at]))
-    if lines[at].text() == question { expect look_of(lines[at]) == [("text", question, body_type)] }
-    if added is some(line) { expected.push([("text", line, body_type)]) }
+  var expected = List<List<Look>>()
+  for at, added in written_below(lines.map(line => line.text()), todays_answers(recipe), years) {
+    looks = looks_at_any_height(lines[at])
+    if lines[at].text() == question { expect looks == in_body_type(question) }
+    expected.push(looks)
+    if added is some(line) { expected.push(in_body_type(line)) }
   }
 
   sheet = worksheets.make(Recipe { ..recipe, ago: years })
   pages = paper.pages_of(svg_sheet.render(sheet, part, method))
-  expect pages.flat_map(page => page.body).map(look_of) == expected
-
-  level_option = level.map(chosen => " --level {chosen.name}") else ""
-  options = "--seed {seed} --count {count}{level_option} --ago {years}"
-  for at, page in pages {
-    expect page.footer == "Made with {options} Page {at + 1} of {pages.size}"
-  }
+  expect pages.flat_map(page => page.body).map(looks_at_any_height) == expected
+  check_footers(pages, Recipe { ..recipe, ago: years })
 }

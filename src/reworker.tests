@@ -1,8 +1,8 @@
 // A model of a tutor who reworks a printed key by substitution, following the rules in NOTES.md.
 // It shares no code with the program, and does its algebra by trying numbers in what's printed.
-import ./calculator { error_of, fraction_of }
+import ./calculator { error_of, fraction_of, letter_values }
 import ./student { Question }
-import ./tutor { Key, Row }
+import ./tutor { Key, Row, listed }
 
 // What each letter counts for in a side, and then its number.
 type Terms = List<Int>
@@ -16,17 +16,13 @@ type Reworker {
   numbered: Map<Int, (Text, Text)> = Map(),  // each equation's sides
 }
 
-fn Reworker.values(self, ages: [Int]) -> Map<Char, Int> {
-  Map.of_pairs(List.filled_by(ages.size, at => (@letters[at], ages[at])))
-}
-
 // Returns the terms of `factor` times the expression, unless they have a fraction.
 fn Reworker.terms(self, expression: Str, factor: Int = 1) -> Terms? {
   size = @letters.size
-  at_zero = fraction_of(expression, @values(List.filled(size, 0)))
+  at_zero = fraction_of(expression, letter_values(@letters, List.filled(size, 0)))
   tops = List.filled_by(size, person => {
     ages = List.filled_by(size, at => if at == person { 1 } else { 0 })
-    fraction_of(expression, @values(ages)).top - at_zero.top
+    fraction_of(expression, letter_values(@letters, ages)).top - at_zero.top
   }) + [at_zero.top]
 
   if tops.any(top => factor * top % at_zero.bottom != 0) { return none }
@@ -176,10 +172,9 @@ fn Reworker.finish(edit self, solved: Pick, edit found: Map<Char, Int>) {
 
   age = fraction_of(filled_in, Map())
   found[letter] = age.top / age.bottom
-  last = values.pop() else return
-  listed = if values.is_empty() { last } else { "{values.join(", ")} and {last}" }
+  if values.is_empty() { return }
   @write(
-    "Put {listed} in ({solved.number})",
+    "Put {listed(values)} in ({solved.number})",
     "{letter} = {filled_in}, so {letter} = {found[letter]}",
   )
   _ = @number_last_row()
@@ -206,7 +201,7 @@ pub fn rework(question: Question, key: Key) -> Key {
 
   for pick in reverse solved { work.finish(pick, edit found) }
 
-  answer = work.values(question.solve())
+  answer = letter_values(work.letters, question.solve())
   expect found == answer
   for row in work.rows {
     for equation in row.equation.split_text(", so ") { expect error_of(equation, answer) == 0 }

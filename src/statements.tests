@@ -1,18 +1,18 @@
+import ./samples { at }
+
 const mother: Person = 0
 const son: Person = 1
 const ages: Ages = [40, 14, 0, 0]
 
-fn at(person: Person, time: Time) -> Mention { Mention { person, time } }
-
 test "a mother is twice as old as her son will be in six years" {
-  statement: Statement = :compare(at(mother, :now), :times(2), at(son, :ahead(6)))
+  statement: Statement = :compare(at(mother), :times(2), at(son, :ahead(6)))
   expect statement.holds(ages)
   expect not statement.holds([40, 20, 0, 0])
 }
 
 test "each kind of statement" {
   expect Statement.compare(at(son, :ago(1)), :fraction(3), at(mother, :ago(1))).holds(ages)
-  expect Statement.compare(at(son, :now), :older(-26), at(mother, :now)).holds(ages)
+  expect Statement.compare(at(son), :older(-26), at(mother)).holds(ages)
   expect Statement.total(mother, son, :ago(2), 50).holds(ages)
   expect Statement.aged(at(mother, :when(:past, son, :age(0))), 26).holds(ages)
 }

@@ -1,6 +1,6 @@
 // A model of a tutor, who checks a printed key by elimination against the printed riddle, one row
 // at a time. It shares no code with the program.
-import ./calculator { error_of, value_of }
+import ./calculator { error_of, letter_values, value_of }
 import ./reader
 import ./student { Question }
 
@@ -20,8 +20,13 @@ type Tutor {
   found: Set<Text> = Set(),  // the numbered equations, as printed
 }
 
-fn listed(items: [Text]) -> Text {
-  "{items[..items.size - 1].join(", ")} and {items[items.size - 1]}"
+// Returns "a", "a and b" or "a, b and c".
+pub fn listed(items: [Text]) -> Text {
+  match items {
+    [only] => only
+    [first, second] => "{first} and {second}"
+    else => "{items[0]}, {listed(items[1..])}"
+  }
 }
 
 fn whole_number(word: Str) -> Int { word.to_int() else panic("{word} isn't a number") }
@@ -31,10 +36,6 @@ fn mix(a: Int, first: [Int], b: Int, second: [Int]) -> Terms {
 }
 
 fn scaled(factor: Int, terms: [Int]) -> Terms { terms.map(term => factor * term) }
-
-fn Tutor.values(self, ages: [Int]) -> Map<Char, Int> {
-  Map.of_pairs(List.filled_by(ages.size, at => (@letters[at], ages[at])))
-}
 
 // Returns the answer with each person in turn a year older.
 fn Tutor.near_answers(self) -> List<List<Int>> {
@@ -46,8 +47,8 @@ fn Tutor.near_answers(self) -> List<List<Int>> {
 }
 
 fn Tutor.terms(self, equation: Str) -> Terms {
-  if error_of(equation, @values(@ages)) != 0 { panic("{equation} is false") }
-  @near_answers().map(ages => error_of(equation, @values(ages)))
+  if error_of(equation, letter_values(@letters, @ages)) != 0 { panic("{equation} is false") }
+  @near_answers().map(ages => error_of(equation, letter_values(@letters, ages)))
 }
 
 fn Tutor.stated_age(self, person: Int) -> Text { "{@letters[person]} = {@ages[person]}" }
@@ -63,7 +64,7 @@ fn Tutor.check_when(self, sentence: Str, caption: Str?) {
   distance = words.strip_prefix(start)?.strip_suffix(end) else panic("{words} has the wrong tense")
   for ages in [@ages] + @near_answers() {
     expect reader.gist_of(@question.introduction, sentence, ages).clock?.time
-      == (if is_past { -1 } else { 1 }) * value_of(distance, @values(ages))
+      == (if is_past { -1 } else { 1 }) * value_of(distance, letter_values(@letters, ages))
   }
 }
 
@@ -123,7 +124,7 @@ fn Tutor.note_down(edit self, row: Row) {
   terms = @terms(equation)
   expect row.label == "({@numbered.size + 1})" and @numbered.size < 18
   expect terms.all(term => term.abs() <= 12)
-  expect error_of(equation, @values(scaled(0, @ages))).abs() <= 300
+  expect error_of(equation, letter_values(@letters, scaled(0, @ages))).abs() <= 300
   @numbered[row.label] = terms
   @found.add(equation)
 }
