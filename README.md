@@ -15,8 +15,8 @@ Run these commands in this folder. The first builds the program, the second save
 the students, and the third saves their key.
 
     stet release -o out/ages
-    out/ages --seed 7 --count 9 --part riddles --out out/class.svg
-    out/ages --seed 7 --count 9 --part key --out out/key.svg
+    out/ages --seed 7 --count 9 --part riddles --out class.svg
+    out/ages --seed 7 --count 9 --part key --out key.svg
 
 Each file is a stack of A4 pages. Open it in a browser, and print it or save it as a PDF from there.
 Chromium is the only browser that has been tried.
@@ -32,7 +32,7 @@ sheet that you've already handed out, by either method.
 | `--seed N` | The same seed, count and level make the same riddles. Without a seed, they're new each time. |
 | `--part` | It includes the `riddles`, the `key` or `both`. The default is both. |
 | `--method` | The key solves by `elimination`, which is the default, or by `substitution`, which never adds or subtracts equations. |
-| `--ago N` | It adds a follow-up such as "How old were Hana and Tara five years ago?", and the key answers it. N is from 1 to 10. Anyone who wasn't born yet is left out, and if that's everyone, the riddle has no follow-up. |
+| `--ago N` | It adds a follow-up such as "How old were Hana and Tara five years ago?", and the key answers it. N is a whole number from 1 to 10. Anyone who wasn't born yet is left out, and if that's everyone, the riddle has no follow-up. |
 | `--format` | The sheet is `svg`, which is the default, or `text`, which has no bars. |
 | `--out FILE` | It saves the sheet, and replaces a file that's already there. Without it, the sheet goes to standard output. |
 
@@ -56,8 +56,8 @@ These things are proved of the riddles that pass:
 - Every clue is needed, in the sense that's given below.
 - By either method, the key's first numbered equations mean just what the clues do. Each later one
   follows from them in the way that its reason says, and every age is reached.
-- A sheet has as many riddles as were asked for, and each has the people and times of its level.
-  The ages, the clues' numbers and the size of a key by elimination keep to the limits in NOTES.md.
+- A sheet has as many riddles as were asked for, each with the people and "when" clues of its level.
+- The ages, the clues' numbers and the size of a key by elimination keep to the limits in NOTES.md.
 - A clue's bars run from the right births to the right times.
 - A follow-up names just the people who were born by then, and each of its ages is today's less N.
 
