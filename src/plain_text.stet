@@ -11,18 +11,17 @@ fn riddle_lines(exercise: Exercise) -> List<Text> {
     lines.push("  {at + 1}. {english.sentence(riddle.family, clue)}")
   }
 
-  for question in exercise.questions { lines.push(question.asked) }
+  lines.append(exercise.questions())
   lines
 }
 
 fn key_lines(exercise: Exercise, method: Method) -> List<Text> {
   riddle = exercise.riddle
-  answers = exercise.questions.map(question => question.answer)
   rows = KeyRows.of(riddle, method).all()
   width = rows.map(row => row.reason.char_count()).max() else 0
   working =
     rows.map(row => "  {row.reason.pad_end(width)}  {row.label.pad_start(4)} {row.algebra()}")
-  answers + [algebra.definitions(riddle.family)] + working
+  exercise.answers() + [algebra.definitions(riddle.family)] + working
 }
 
 pub fn render(sheet: Worksheet, part: Part, method: Method) -> Text {

@@ -24,7 +24,7 @@ fn riddle_block(number: Int, exercise: Exercise) -> Block {
   }
 
   block.height += 4.0
-  for question in exercise.questions { block.paragraph(question.asked, :body) }
+  for question in exercise.questions() { block.paragraph(question, :body) }
   block.height = max(block.height + 60.0, pages.body_height / riddles_per_page)
 
   y = block.height - 20.0
@@ -92,9 +92,10 @@ table solution_heading(method: Method) -> Str {
 
 fn key_blocks(number: Int, exercise: Exercise, method: Method) -> List<Block> {
   (riddle, family) = (exercise.riddle, exercise.riddle.family)
+  answers = exercise.answers()
   var answer = Block { height: 4.0 }
-  answer.paragraph("Riddle {number}: {exercise.questions[0].answer}", :heading)
-  for question in exercise.questions[1..] { answer.paragraph(question.answer, :body) }
+  answer.paragraph("Riddle {number}: {answers[0]}", :heading)
+  for line in answers[1..] { answer.paragraph(line, :body) }
   answer.append(timeline.draw(riddle))
 
   rows = KeyRows.of(riddle, method)

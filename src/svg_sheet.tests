@@ -3,7 +3,6 @@ import ./algebra { Sides }
 import ./follow_ups { FollowUp, YearsAgo }
 import ./maker
 import ./paper
-import ./questions
 import ./samples
 
 test "each riddle takes a third of a page, and each block of its key fits on one" (
@@ -14,7 +13,7 @@ test "each riddle takes a third of a page, and each block of its key fits on one
 ) {
   var rng = random.new(seed)
   riddle = maker.make(edit rng, level)
-  exercise = Exercise { riddle, questions: questions.about(riddle.family, ago) }
+  exercise = Exercise { riddle, follow_up: FollowUp.of(riddle.family, ago) }
   expect riddle_block(1, exercise).height == 320.0
   expect key_blocks(1, exercise, method).all(block => block.height <= pages.body_height)
 }

@@ -1,9 +1,9 @@
 // A set of riddles, which the same seed, count and level always make again.
 import random
-import ./follow_ups { YearsAgo }
+import ./english
+import ./follow_ups { FollowUp, YearsAgo }
 import ./maker { Level }
 import ./promises { are_of_level, clock_of }
-import ./questions { Question }
 import ./riddles { Riddle }
 
 pub const title = "How Old Are They Now?"
@@ -20,9 +20,23 @@ pub table Part | has_riddles: Bool | has_key: Bool {
 // With no level, the riddles get harder as the sheet goes on. `ago` only adds their follow-ups.
 pub data Recipe { seed: u64, count: Count, level: Level?, ago: YearsAgo? = none }
 
-pub data Exercise { riddle: Riddle, questions: List<Question> }
+// The follow-up is chosen once, so the key answers just what the sheet asks, in either format.
+pub data Exercise { riddle: Riddle, follow_up: FollowUp? }
 
 pub data Worksheet { recipe: Recipe, exercises: List<Exercise> }
+
+// Returns the question about today's ages, and then any follow-up.
+pub fn Exercise.questions(self) -> List<Text> {
+  follow_up = @follow_up else return [english.question]
+  [english.question, english.follow_up_question(@riddle.family, follow_up)]
+}
+
+// Returns the answer to each of those questions, in the same order.
+pub fn Exercise.answers(self) -> List<Text> {
+  today = english.answer(@riddle.family)
+  follow_up = @follow_up else return [today]
+  [today, english.follow_up_answer(@riddle.family, follow_up)]
+}
 
 pub fn Recipe.level_of(self, index: Int) -> Level {
   // A level that's asked for is kept. Otherwise each level has a third of the sheet.
@@ -51,7 +65,7 @@ pub fn make(recipe: Recipe) -> Worksheet {
   var rng = random.new(recipe.seed), exercises = List<Exercise>()
   for index in 0..recipe.count {
     riddle = maker.make(edit rng, recipe.level_of(index))
-    exercises.push(Exercise { questions: questions.about(riddle.family, recipe.ago), riddle })
+    exercises.push(Exercise { follow_up: FollowUp.of(riddle.family, recipe.ago), riddle })
   }
 
   Worksheet { recipe, exercises }
